@@ -1,0 +1,15 @@
+# Notes
+
+## Open questions about the spec
+- **May a boat choose again the slot whose reservation has just expired?** We say no, not in the very next cycle, even if every other slot in the window is occupied. A boat can't hear while it transmits, so it doesn't know that slot to be free, and staying would let a clash last forever. So that one slot is left out of the selection window.
+- **Is a slot free if something was heard in it that couldn't be read?** We say it's occupied for the next cycle, by an unknown owner. Since the spec says "farthest known owner", it's taken only if the window has neither a free slot nor a known owner.
+- **How far away is a slot that several boats share?** We say as far as the nearest of them, since that's the boat that reuse would harm most.
+
+## Rules that must always hold
+1. A boat listens for a full cycle before it first transmits.
+2. A boat takes an occupied slot only when its selection window has no free one, and then it takes the one whose known owner is farthest away.
+3. A boat never holds a slot past the expiry that it announced, so no clash lasts.
+4. A boat never falls silent or surprises the others: each report says exactly when its next one comes.
+5. Speeding up or turning never makes a boat report less often.
+6. Every report fits one slot, and is read just as it was sent. A damaged one is refused.
+7. A radio's memory is fixed in size, and nothing that it hears can crash it.

@@ -1,0 +1,21 @@
+import ./fix { Position, Speed, TurnRate }
+
+fn reports_per_cycle(speed: Speed, turn_rate: TurnRate) -> Int {
+  Pace.of(Fix { position: Position { east: 0, north: 0 }, speed, turn_rate }).reports_per_cycle
+}
+
+test reports_per_cycle {
+  0, 0      => 3
+  9, 29     => 3
+  9, -29    => 3
+  0, 30     => 6
+  0, -30    => 6
+  10, 0     => 6
+  69, 29    => 6
+  10, 30    => 12
+  69, -1024 => 12
+  70, 0     => 12
+  511, -29  => 12
+  70, -30   => 24
+  511, 1023 => 24
+}

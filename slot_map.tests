@@ -1,0 +1,101 @@
+import ./fix { Fix, Meters }
+import ./report { CyclesLeft, SlotsAhead }
+
+const here = Position { east: 0, north: 0 }
+
+fn report_from(
+  boat: BoatId,
+  east: Meters,
+  cycles_left: CyclesLeft,
+  next_in: SlotsAhead = 1000,
+) -> Report {
+  Report { boat, fix: Fix { position: Position { east, north: 0 } }, cycles_left, next_in }
+}
+
+// What the map expects of a slot in each coming cycle, until it's free.
+fn SlotMap.forecast(self, slot: Slot) -> List<Occupancy> {
+  var map = copy self, forecast = List<Occupancy>()
+  while map.occupancy(slot) is not :free {
+    forecast.push(map.occupancy(slot))
+    map.begin(slot)
+  }
+
+  forecast
+}
+
+test "a slot is reserved for just as many cycles as were announced" (cycles_left: CyclesLeft) {
+  var map = SlotMap.new()
+  map.record(5, report_from(9, 100, cycles_left), here)
+  expect map.forecast(5) == List.filled(cycles_left, Occupancy.owned(9))
+}
+
+test "the next report's slot is reserved too, even across the end of the cycle" {
+  var map = SlotMap.new()
+  map.record(2390, report_from(9, 100, 0, next_in: 15), here)
+  expect map.forecast(5) == [:owned(9)]
+}
+
+test "announcing a slot again doesn't shorten its reservation" {
+  var map = SlotMap.new()
+  map.record(105, report_from(9, 100, 3), here)
+  map.record(5, report_from(9, 100, 0, next_in: 100), here)
+  expect map.forecast(105).size == 3
+}
+
+test "a slot that's given up early is free at once" {
+  var map = SlotMap.new()
+  map.record(5, report_from(9, 100, 7), here)
+  map.begin(5)
+  map.record(5, report_from(9, 100, 0), here)
+  expect map.occupancy(5) == :free
+}
+
+test "a shared slot is the nearest boat's, and is occupied until both have left" {
+  near = report_from(1, 100, 2)
+  far = report_from(2, -900, 3)
+  var map = SlotMap.new()
+  for heard in each([near, far], [far, near]) { map.record(5, heard, here) }
+  expect map.forecast(5) == [:owned(1), :owned(1), :unknown_owner]
+}
+
+test "noise occupies a slot for one cycle, and doesn't hide a known owner" {
+  var map = SlotMap.new()
+  map.record_noise(4)
+  map.record(5, report_from(9, 100, 2), here)
+  map.record_noise(5)
+  expect map.forecast(4) == [:unknown_owner]
+  expect map.forecast(5) == [:owned(9), :owned(9)]
+}
+
+type Few = u8 where it < 3
+type Event = heard(Few, Meters, CyclesLeft) | announced(Few, Meters) | noise | cycle
+
+// The plain version keeps every boat's reservation of one slot.
+test "a slot is never thought free while a boat that was heard still holds it" (
+  events: List<Event>,
+) {
+  var map = SlotMap.new(), uses_by_boat = [0; 3]
+  for event in events {
+    match event {
+      :heard(boat, east, cycles_left) => {
+        map.record(100, report_from(boat, east, cycles_left), here)
+        uses_by_boat[boat] = cycles_left
+      }
+      :announced(boat, east) => {
+        map.record(0, report_from(boat, east, 0, next_in: 100), here)
+        uses_by_boat[boat] = max(uses_by_boat[boat], 1)
+      }
+      :noise => map.record_noise(100)
+      :cycle => {
+        map.begin(100)
+        for edit uses in uses_by_boat { uses = max(uses - 1, 0) }
+      }
+    }
+
+    forecast = map.forecast(100)
+    expect uses_by_boat.all(uses => uses <= forecast.size)
+    for cycle, occupancy in forecast {
+      if occupancy is :owned(boat) { expect cycle < uses_by_boat[boat] }
+    }
+  }
+}

@@ -16,3 +16,16 @@ pub const modem_bits = 96
 pub type Slot = Int where 0 <= it < slots_per_cycle
 
 expect slot_length * slots_per_cycle == 60s
+
+// A boat divides its cycle into evenly spaced selection windows, and holds at most one slot in
+// each.
+pub const windows_per_cycle = 24
+pub const window_spacing = slots_per_cycle / windows_per_cycle
+pub const window_size = 50
+
+pub type Window = Int where 0 <= it < windows_per_cycle
+
+// A slot's position in its window.
+pub type Place = Int where 0 <= it < window_size
+
+pub fn slot_at(window: Window, place: Place) -> Slot { window * window_spacing + place }

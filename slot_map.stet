@@ -79,6 +79,6 @@ fn SlotMap.reserve(edit self, slot: Slot, boat: BoatId, uses: Uses, here: Positi
 }
 
 // How far a boat was from `here` when it was last heard, in any slot.
-fn SlotMap.squared_distance(self, boat: BoatId, here: Position) -> Int {
+pub fn SlotMap.squared_distance(self, boat: BoatId, here: Position) -> Int {
   @positions[boat].squared_distance(here)
 }

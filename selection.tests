@@ -1,0 +1,69 @@
+import ./fix { Fix, Meters }
+import ./report { BoatId, Report }
+
+const here = Position { east: 0, north: 0 }
+const window = 3
+
+fn hear(edit map: SlotMap, slot: Int, boat: Int, east: Int) {
+  fix = Fix { position: Position { east: i32(east), north: 0 } }
+  map.record(slot, Report { boat: u16(boat), fix, cycles_left: 3, next_in: 1000 }, here)
+}
+
+// Each place is owned by the boat of the same number. Boat 20 is the farthest, and then boat 21.
+fn full_window() -> SlotMap {
+  var map = SlotMap.new()
+  for place in 0..window_size {
+    hear(edit map, slot_at(window, place), place, if place < 20 { place } else { place - 1000 })
+  }
+
+  map
+}
+
+fn free_up(edit map: SlotMap, place: Place) {
+  for _ in 0..3 { map.begin(slot_at(window, place)) }
+}
+
+fn choice(map: SlotMap, seed: Int, vacated: Place? = none, from: Position = here) -> Place {
+  var rng = random.new(seed)
+  choose(map, window, vacated, from, edit rng)
+}
+
+test "the only free slot is found, wherever it is" (place: Place, seed: Int) {
+  var map = full_window()
+  free_up(edit map, place)
+  expect choice(map, seed) == place
+}
+
+test "a full window gives up the farthest owner's slot" (seed: Int) {
+  expect choice(full_window(), seed) == 20
+  expect choice(full_window(), seed, from: Position { east: -2000, north: 0 }) == 19
+}
+
+test "an owner is judged by where it was last heard, in any slot" (seed: Int) {
+  var map = full_window()
+  hear(edit map, 2000, 20, 5)
+  expect choice(map, seed) == 21
+}
+
+test "the slot that was just vacated isn't chosen again" (seed: Int) {
+  var map = full_window()
+  expect choice(map, seed, vacated: 20) == 21
+  free_up(edit map, 0)
+  expect choice(map, seed, vacated: 0) == 20
+}
+
+test "noise is taken only when no owner is known" (seed: Int) {
+  var map = SlotMap.new()
+  for place in 0..window_size { map.record_noise(slot_at(window, place)) }
+  expect choice(map, seed, vacated: 0) != 0
+  hear(edit map, slot_at(window, 7), 1, 0)
+  expect choice(map, seed) == 7
+}
+
+test "free slots are chosen evenly" {
+  var map = full_window(), counts = [0; window_size], rng = random.new(1)
+  free = [0, 1, 2, 49]
+  for place in free { free_up(edit map, place) }
+  for _ in 0..2000 { counts[choose(map, window, none, here, edit rng)] += 1 }
+  expect free.all(place => 430 < counts[place] < 570)
+}

@@ -59,7 +59,8 @@ pub fn Radio.new(boat: BoatId, fix: Fix, seed: Int) -> Radio {
   Radio { boat, fix, map: SlotMap.new(), rng, now }
 }
 
-// Sets what the boat reports from now on.
+// Sets what the boat reports from now on. A change of pace starts with the next report, whose slot
+// has already been announced.
 pub fn Radio.set_fix(edit self, fix: Fix) { @fix = fix }
 
 // Begins the next slot, and returns the frame to send in it, or none if the boat should listen.
@@ -94,21 +95,33 @@ fn Radio.wait_to_join(edit self) {
   }
 
   coming = (@now + 1) % slots_per_cycle
-  if coming % (slots_per_cycle / Pace.idle.reports_per_cycle) == 0 {
-    @due = @reserve(coming / window_spacing)
-  }
+  window = coming / window_spacing
+  if coming == slot_at(window, 0) and Pace.idle.reports_in(window) { @due = @reserve(window) }
 }
 
 // Uses the current slot, and settles which one comes next.
 fn Radio.next_report(edit self) -> Report {
+  pace = Pace.of(@fix)
   window = @now / window_spacing
   :held(place, uses) = @leases[window] else panic("the slot that's due is held")
-  cycles_left = uses - 1
+
+  // A slot that the pace no longer needs is given up aloud, so that others can have it at once.
+  cycles_left = if pace.reports_in(window) { uses - 1 } else { 0 }
   @leases[window] = if cycles_left > 0 { :held(place, cycles_left) } else { :vacated(place) }
 
-  due = @reserve((window + windows_per_cycle / Pace.idle.reports_per_cycle) % windows_per_cycle)
+  due = @reserve(@skip_to_next_window(window, pace))
   @due = due
   Report { boat: @boat, fix: @fix, cycles_left, next_in: (due - @now).floor_mod(slots_per_cycle) }
+}
+
+// Returns the next window that the pace needs, or that has a slot still to be given up.
+fn Radio.skip_to_next_window(edit self, current: Window, pace: Pace) -> Window {
+  for window in current + 1..windows_per_cycle {
+    if pace.reports_in(window) or @leases[window] is :held(_, _) { return window }
+    @leases[window] = :unused
+  }
+
+  0  // Every pace reports in the first window.
 }
 
 // Returns the slot that the boat holds in a window, and chooses one if it has none.

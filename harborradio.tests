@@ -92,3 +92,63 @@ test "on a full channel, a boat takes the slots of the farthest boats, and still
   expect_promises_kept(log)
   expect log.all(sent => sent.time % 25 == 24)
 }
+
+fn moving(speed: Int, turn_rate: Int = 0) -> Fix { Fix { ..moored_at(0), speed, turn_rate } }
+
+fn gaps(log: [Sent], from: Int, to: Int) -> List<Int> {
+  log.filter(sent => from <= sent.time < to).map(sent => sent.report.next_in)
+}
+
+test "a boat's reports are evenly spaced, to within a window" (seed: Int) {
+  (fix, interval) =
+    each((moving(0), 800), (moving(30), 400), (moving(90), 200), (moving(90, -60), 100))
+  log = run_alone(seed, 10, fix)
+  expect_promises_kept(log)
+  expect log.all(sent => (sent.report.next_in - interval).abs() < 50)
+}
+
+test "a boat speeds up from its next report, and hands the extra slots back within a cycle" (
+  seed: Int,
+) {
+  var radio = Radio.new(1, moving(0), seed)
+  log = run(edit radio, 9 * cycle, (edit radio_now, time, _) => {
+    if time == 3 * cycle - 1 { radio_now.set_fix(moving(90, 60)) }
+    if time == 5 * cycle - 1 { radio_now.set_fix(moving(0)) }
+  })
+
+  expect_promises_kept(log)
+  expect gaps(log, 0, 3 * cycle).all(gap => gap > 750)
+  expect gaps(log, 3 * cycle, 5 * cycle).all(gap => gap < 150)
+  expect gaps(log, 6 * cycle, 9 * cycle).all(gap => gap > 750)
+}
+
+// The boat keeps a fix for up to about a cycle.
+data Leg { fix: Fix, tens_of_slots: u8 }
+type Voyage = List<Leg> where it.size <= 24
+
+test "a boat keeps its promises however it moves, and whatever it hears" (
+  voyage: Voyage,
+  seed: Int,
+) {
+  var changes = Map<Int, Fix>(), end = cycle
+  for leg in voyage {
+    changes[end] = leg.fix
+    end += 10 * Int(leg.tens_of_slots)
+  }
+
+  var radio = Radio.new(1, moving(90, 60), seed), rng = random.new(seed)
+  traffic = 1 + rng.below(8)
+  log = run(edit radio, end + 2 * cycle, (edit radio_now, time, _) => {
+    if changes.get(time) is some(fix) { radio_now.set_fix(fix) }
+
+    // This includes the boat's own number, and frames that come while it's transmitting.
+    match rng.below(traffic) {
+      0 => {}
+      1 => radio_now.hear_noise()
+      else => _ = radio_now.hear(frame_from(rng.below(50), rng.below(9000), rng.between(1, 1023)))
+    }
+  })
+
+  expect_promises_kept(log)
+  expect log.all(sent => 50 < sent.report.next_in < 850)
+}

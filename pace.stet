@@ -5,6 +5,7 @@ pub module
 
 must not panic
 
+import ./channel { Window, windows_per_cycle }
 import ./fix { Fix }
 
 const underway_speed = 10  // 1 knot
@@ -28,6 +29,11 @@ pub fn Pace.of(fix: Fix) -> Pace {
   } else {
     if is_turning { :steady } else { :idle }
   }
+}
+
+// Whether a boat at this pace reports in one of its windows.
+pub fn Pace.reports_in(self, window: Window) -> Bool {
+  window % (windows_per_cycle / @reports_per_cycle) == 0
 }
 
 // Speeding up, or turning harder to either side, never makes a boat report less often.

@@ -19,3 +19,10 @@ test reports_per_cycle {
   70, -30   => 24
   511, 1023 => 24
 }
+
+test "a pace reports in as many windows as it says, which include the idle pace's" {
+  pace = each(Pace.all)
+  windows = List.filled_by(windows_per_cycle, i => i).filter(window => pace.reports_in(window))
+  expect windows.size == pace.reports_per_cycle
+  expect [0, 8, 16].all(window => windows.has(window))
+}

@@ -1,0 +1,99 @@
+import random
+
+import ./harborradio { Report }
+
+const cycle = 2400
+
+fn fix_at(east: Int, north: Int = 0, speed: Int = 0, turn_rate: Int = 0) -> Fix {
+  Fix { position: Position { east: i32(east), north: i32(north) }, speed, turn_rate }
+}
+
+fn sent_from(boat: BoatId, east: Int) -> Transmission {
+  fix = fix_at(east)
+  Transmission {
+    boat,
+    position: fix.position,
+    frame: Report { boat, fix, cycles_left: 1, next_in: 100 }.encode(),
+  }
+}
+
+test "the strongest signal in range is read only if it's well above the rest" {
+  var radio = Radio.new(0, fix_at(0), 1)
+  expect listen(edit radio, [sent_from(1, 5000)], 5000.0) == 1
+  expect listen(edit radio, [sent_from(1, 5001)], 5000.0) is none
+  expect listen(edit radio, [sent_from(1, 1800), sent_from(2, 1000)], 5000.0) == 2
+  expect listen(edit radio, [sent_from(1, 1700), sent_from(2, 1000)], 5000.0) is none
+  expect listen(edit radio, [sent_from(1, 1800), sent_from(2, 1000), sent_from(3, -1800)], 5000.0)
+    is none
+  expect listen(edit radio, [sent_from(1, 0), sent_from(2, 0)], 5000.0) is none
+  expect listen(edit radio, [sent_from(1, 10), sent_from(0, 0)], 5000.0) is none
+}
+
+data Tally { received: Int = 0, lost: Int = 0 }
+
+// Runs the harbor, and counts the deliveries between boats that are at most `meters` apart.
+fn Harbor.run(edit self, cycles: Int, meters: F64 = F64.infinity()) -> Tally {
+  var tally = Tally {}
+  for _ in 0..cycles * cycle {
+    @next_slot(delivery => if delivery.meters <= meters {
+      if delivery.was_received { tally.received += 1 } else { tally.lost += 1 }
+    })
+  }
+
+  tally
+}
+
+// Boats at the quickest pace, scattered over a square.
+fn busy_harbor(boats: Int, side: Int, seed: Int) -> Harbor {
+  var harbor = Harbor.new(30_000, seed), rng = random.new(seed)
+  for _ in 0..boats {
+    _ = harbor.launch(fix_at(rng.below(side), rng.below(side), 90, 60))
+  }
+
+  harbor
+}
+
+test "boats that join one at a time never clash" (seed: Int) {
+  var harbor = Harbor.new(30_000, seed)
+  for boat in 0..8 {
+    _ = harbor.launch(fix_at(100 * boat, speed: 90, turn_rate: 60))
+    expect harbor.run(2).lost == 0
+  }
+
+  expect harbor.run(8).lost == 0
+}
+
+test "boats that are all switched on at once sort themselves out" {
+  var harbor = busy_harbor(75, 2000, each(0..3))
+  expect harbor.run(1) == Tally {}
+  expect harbor.run(2).lost > 0
+  _ = harbor.run(17)
+  settled = harbor.run(2)
+  expect settled.lost == 0 and settled.received > 75 * 74 * 47
+}
+
+test "when two fleets meet, the clashes that they brought break up" {
+  var harbor = Harbor.new(5000, each(0..3))
+  for boat in 0..30 {
+    _ = harbor.launch(fix_at(boat + (boat % 2) * 50_000, 0, 90, 60))
+  }
+
+  _ = harbor.run(12)
+  for boat in 0..30 { harbor.set_fix(u16(boat), fix_at(boat, 0, 90, 60)) }
+  expect harbor.run(1).lost > 0
+  _ = harbor.run(15)
+  expect harbor.run(2).lost == 0
+}
+
+test "with half again as many reports as slots, close boats still hear each other" {
+  var harbor = busy_harbor(150, 20_000, 1)
+  _ = harbor.run(10)
+  close = harbor.run(2, meters: 2000.0)
+  expect close.received > 10_000 and close.lost * 100 < close.received
+}
+
+test "a harbor has room for every boat number, and no more" {
+  var harbor = Harbor.new(1000, 1)
+  for boat in 0..4096 { expect harbor.launch(fix_at(0)) == boat }
+  expect harbor.launch(fix_at(0)) fails FleetFull {}
+}

@@ -1,0 +1,50 @@
+// Runs the largest fleet that boat numbers allow, all in range of each other and at the quickest
+// pace. That's 41 reports for each slot, and every boat still has to keep its promises.
+
+import random
+
+import harborradio { Fix, Position, Report }
+import harborradio/channel { slots_per_cycle }
+import harborradio/harbor { Harbor }
+
+const boats = 4096
+const cycles = 5
+
+data BrokenPromise { boat: Int, time: Int }
+
+fn main() {
+  var harbor = Harbor.new(30_000, 1), rng = random.new(1)
+  for _ in 0..boats {
+    position = Position { east: i32(rng.below(20_000)), north: i32(rng.below(20_000)) }
+    _ = harbor.launch(Fix { position, speed: 90, turn_rate: 60 })
+  }
+
+  var next_due = Map<Int, Int>(), cycles_left = Map<(Int, Int), Int>()
+  end = cycles * slots_per_cycle
+  for time in 0..end {
+    harbor.next_slot(_ => {})
+    for sent in harbor.on_air {
+      report = Report.decode(sent.frame)
+      boat = Int(report.boat)
+      is_on_time = if next_due.get(boat) is some(due) {
+        time == due
+      } else {
+        time >= slots_per_cycle
+      }
+
+      is_overdue = cycles_left.get((boat, time - slots_per_cycle)) is some(before)
+        and report.cycles_left >= before
+      if is_overdue or not is_on_time { fail BrokenPromise { boat, time } }
+      next_due[boat] = time + report.next_in
+      cycles_left[(boat, time)] = report.cycles_left
+    }
+  }
+
+  for boat in 0..boats {
+    if not (next_due.get(boat) is some(due) and due >= end) {
+      fail BrokenPromise { boat, time: end }
+    }
+  }
+
+  Console.print("{boats} boats sent {cycles_left.size} reports, each when it was promised")
+}

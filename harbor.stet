@@ -12,10 +12,14 @@ import ./harborradio { BoatId, Fix, Frame, Position, Radio }
 
 const capture_ratio = 10.0
 
+pub type Range = i32 where it >= 0
+
 pub data Transmission { boat: BoatId, position: Position, frame: Frame }
 
 // What became of one report, for one boat that was within range of it.
-pub data Delivery { from: BoatId, to: BoatId, meters: F64, was_received: Bool }
+pub data Delivery { from: BoatId, to: BoatId, squared_distance: Int, was_received: Bool }
+
+pub fn Delivery.meters(self) -> F64 { F64(@squared_distance).sqrt() }
 
 pub data FleetFull {}
 
@@ -24,7 +28,7 @@ FleetFull is Shown {
 }
 
 pub type Harbor {
-  range_meters: F64,
+  squared_range: Int,
   seed: Int,
 
   // A boat's number is its position in this list.
@@ -34,8 +38,8 @@ pub type Harbor {
   pub readonly on_air: List<Transmission> = [],
 }
 
-pub fn Harbor.new(range_meters: u32, seed: Int) -> Harbor {
-  Harbor { range_meters: F64(range_meters), seed }
+pub fn Harbor.new(range_meters: Range, seed: Int) -> Harbor {
+  Harbor { squared_range: Int(range_meters) * Int(range_meters), seed }
 }
 
 // Switches on a new boat's radio, and returns its number.
@@ -62,14 +66,14 @@ pub fn Harbor.next_slot(edit self, observe: fn(Delivery)) {
 
   if @on_air.is_empty() { return }
   for edit radio in @radios {
-    received = listen(edit radio, @on_air, @range_meters)
+    received = listen(edit radio, @on_air, @squared_range)
     for sent in @on_air {
-      meters = distance(sent.position, radio.fix.position)
-      if sent.boat != radio.boat and meters <= @range_meters {
+      squared_distance = sent.position.squared_distance(radio.fix.position)
+      if sent.boat != radio.boat and squared_distance <= @squared_range {
         observe(Delivery {
           from: sent.boat,
           to: radio.boat,
-          meters,
+          squared_distance,
           was_received: received == sent.boat,
         })
       }
@@ -78,15 +82,16 @@ pub fn Harbor.next_slot(edit self, observe: fn(Delivery)) {
 }
 
 // Gives a radio what reaches its antenna, and returns the boat whose report it read.
-fn listen(edit radio: Radio, on_air: [Transmission], range_meters: F64) -> BoatId? {
+fn listen(edit radio: Radio, on_air: [Transmission], squared_range: Int) -> BoatId? {
   var strongest: Frame? = none, strongest_power = 0.0, total_power = 0.0
   for sent in on_air {
     if sent.boat == radio.boat { return none }
-    meters = distance(sent.position, radio.fix.position)
-    if meters > range_meters { continue }
+    squared_distance = sent.position.squared_distance(radio.fix.position)
+    if squared_distance > squared_range { continue }
 
     // Boats at the very same position count as a meter apart, the grid's smallest step.
-    power = 1.0 / max(meters, 1.0).powi(4)
+    spread = F64(max(squared_distance, 1))
+    power = 1.0 / (spread * spread)
     total_power += power
     if power > strongest_power { (strongest, strongest_power) = (sent.frame, power) }
   }
@@ -100,5 +105,3 @@ fn listen(edit radio: Radio, on_air: [Transmission], range_meters: F64) -> BoatI
   heard = radio.hear(frame) catch _ { panic("a frame that a radio made can be read") }
   heard.boat
 }
-
-fn distance(a: Position, b: Position) -> F64 { F64(a.squared_distance(b)).sqrt() }

@@ -19,14 +19,17 @@ fn sent_from(boat: BoatId, east: Int) -> Transmission {
 
 test "the strongest signal in range is read only if it's well above the rest" {
   var radio = Radio.new(0, fix_at(0), 1)
-  expect listen(edit radio, [sent_from(1, 5000)], 5000.0) == 1
-  expect listen(edit radio, [sent_from(1, 5001)], 5000.0) is none
-  expect listen(edit radio, [sent_from(1, 1800), sent_from(2, 1000)], 5000.0) == 2
-  expect listen(edit radio, [sent_from(1, 1700), sent_from(2, 1000)], 5000.0) is none
-  expect listen(edit radio, [sent_from(1, 1800), sent_from(2, 1000), sent_from(3, -1800)], 5000.0)
-    is none
-  expect listen(edit radio, [sent_from(1, 0), sent_from(2, 0)], 5000.0) is none
-  expect listen(edit radio, [sent_from(1, 10), sent_from(0, 0)], 5000.0) is none
+  expect listen(edit radio, [sent_from(1, 5000)], 5000 * 5000) == 1
+  expect listen(edit radio, [sent_from(1, 5001)], 5000 * 5000) is none
+  expect listen(edit radio, [sent_from(1, 1800), sent_from(2, 1000)], 5000 * 5000) == 2
+  expect listen(edit radio, [sent_from(1, 1700), sent_from(2, 1000)], 5000 * 5000) is none
+  expect listen(
+    edit radio,
+    [sent_from(1, 1800), sent_from(2, 1000), sent_from(3, -1800)],
+    5000 * 5000,
+  ) is none
+  expect listen(edit radio, [sent_from(1, 0), sent_from(2, 0)], 5000 * 5000) is none
+  expect listen(edit radio, [sent_from(1, 10), sent_from(0, 0)], 5000 * 5000) is none
 }
 
 data Tally { received: Int = 0, lost: Int = 0 }
@@ -35,7 +38,7 @@ data Tally { received: Int = 0, lost: Int = 0 }
 fn Harbor.run(edit self, cycles: Int, meters: F64 = F64.infinity()) -> Tally {
   var tally = Tally {}
   for _ in 0..cycles * cycle {
-    @next_slot(delivery => if delivery.meters <= meters {
+    @next_slot(delivery => if delivery.meters() <= meters {
       if delivery.was_received { tally.received += 1 } else { tally.lost += 1 }
     })
   }

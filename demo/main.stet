@@ -96,7 +96,7 @@ fn arrivals(boats: Int) -> List<F64> {
   var bands = [1000.0, 3000.0, 10_000.0, F64.infinity()].map(under_meters => Band { under_meters })
   for _ in 0..5 * slots_per_cycle {
     harbor.next_slot(delivery => {
-      edit band = bands.first_where(each => delivery.meters < each.under_meters)
+      edit band = bands.first_where(each => delivery.meters() < each.under_meters)
         else panic("the last band has no limit")
       band.sent += 1
       band.received += Int(delivery.was_received)

@@ -5,6 +5,8 @@
 
 pub module
 
+part proved
+
 must not panic
 
 import random { Rng }

@@ -61,6 +61,8 @@ const meters_bias = 1 << 20
 const turn_rate_bias = 1 << 10
 
 pub fn Report.encode(self) -> Frame {
+  claim Report.decode(result) == self
+
   (first, second) = pack(self)
   var frame = [u8(0); frame_size]
   frame.store_le64(0, first)

@@ -1,0 +1,98 @@
+// Laws about a radio's whole life. Each function drives a real radio through any series of events,
+// judges it only by the frames that it sends, and is proved to return true.
+
+part of harborradio
+
+type Input = heard(List<u8>) | noise | moved(Fix)
+
+// One slot's inputs, which come before the next slot begins.
+type Inputs = List<Input>
+
+fn feed(edit radio: Radio, inputs: [Input]) {
+  claim radio.now == old radio.now and radio.due == old radio.due
+  claim radio.slots_to_listen == old radio.slots_to_listen and radio.leases == old radio.leases
+
+  for input in inputs {
+    match input {
+      :heard(bytes) => _ = radio.hear(bytes) catch _ { continue }
+      :noise => radio.hear_noise()
+      :moved(fix) => radio.set_fix(fix)
+    }
+  }
+}
+
+// How many slots it is until this one next begins.
+spec fn Radio.slots_until(self, slot: Int) -> Int {
+  if slot > @now { slot - @now } else { slot - @now + slots_per_cycle }
+}
+
+// A boat is silent for its first cycle.
+fn listens_first(boat: BoatId, fix: Fix, seed: Int, slots: [Inputs]) -> Bool {
+  claim result
+
+  var radio = Radio.new(boat, fix, seed)
+  for time, inputs in slots {
+    invariant if time <= slots_per_cycle {
+      radio.due is none and radio.slots_to_listen == slots_per_cycle - time
+    }
+
+    feed(edit radio, inputs)
+    if radio.next_slot() is not none and time < slots_per_cycle { return false }
+  }
+
+  true
+}
+
+// After a report, a boat is silent until the slot that it announced, and then reports again.
+fn reports_when_announced(boat: BoatId, fix: Fix, seed: Int, slots: [Inputs]) -> Bool {
+  claim succeeds and result
+
+  var radio = Radio.new(boat, fix, seed), promised: Int? = none
+  for time, inputs in slots {
+    invariant if promised is some(at) {
+      radio.due is some(due) and at == time - 1 + radio.slots_until(due)
+    }
+
+    feed(edit radio, inputs)
+    sent = radio.next_slot()
+    if promised is some(at) and (sent is not none) != (time == at) { return false }
+    if sent is some(frame) { promised = time + Report.decode(frame).next_in }
+  }
+
+  true
+}
+
+// If a boat uses a slot in two cycles running, it announces fewer cycles left the second time. So
+// it never extends a reservation, and after announcing 0 it's silent there in the next cycle.
+fn expires_as_announced(boat: BoatId, fix: Fix, seed: Int, slots: [Inputs], watched: Slot) -> Bool {
+  claim succeeds and result
+
+  var radio = Radio.new(boat, fix, seed), announced: Int? = none
+  for inputs in slots {
+    invariant if announced is some(cycles_left) { radio.is_bound_by(watched, cycles_left) }
+
+    feed(edit radio, inputs)
+    sent = radio.next_slot()
+    if radio.now != watched { continue }
+    cycles_left: Int? = if sent is some(frame) { Report.decode(frame).cycles_left } else { none }
+    if announced is some(before) and cycles_left is some(after) and after >= before { return false }
+    announced = cycles_left
+  }
+
+  true
+}
+
+// Why a radio can't overstay in a slot, the next time that it comes around.
+spec fn Radio.is_bound_by(self, slot: Slot, cycles_left: Int) -> Bool {
+  due = @due else return false
+  window = slot / window_spacing
+  match @leases.by_window[window] {
+    :held(place, uses) if slot_at(window, place) == slot =>
+      uses <= cycles_left or @slots_until(slot) < @slots_until(due)
+    :vacated(place) if slot_at(window, place) == slot => true
+
+    // The boat has already chosen another slot in this window, or passed the window over.
+    else => @slots_until(slot) < @slots_until(due)
+      or (due / window_spacing == window and due < slot and @slots_until(due) < @slots_until(slot))
+  }
+}

@@ -11,11 +11,12 @@ must not panic
 
 import random { Rng }
 
-import ./channel { Slot, slot_at, slots_per_cycle, window_spacing }
+import ./channel { Slot, slot_at, slots_per_cycle, window_size, window_spacing }
 import ./fix
 import ./leases { Leases }
 import ./pace { Pace }
 import ./report
+import ./selection { is_fair_choice }
 import ./slot_map { SlotMap }
 
 pub type BoatId = report.BoatId
@@ -58,6 +59,26 @@ pub fn Radio.set_fix(edit self, fix: Fix) { @fix = fix }
 pub fn Radio.next_slot(edit self) -> Frame? {
   claim never allocates
   claim terminates
+
+  // A report is this boat's latest fix, and the next follows at its pace, to within a window.
+  claim if result is some(frame) {
+    sent = Report.decode(frame)
+    sent.boat == @boat
+      and sent.fix == @fix
+      and sent.next_in < Pace.of(@fix).interval() + window_size
+  }
+
+  // A slot that the boat didn't already hold is a fair choice, by its own map and position.
+  claim if @due is some(slot) and not (old @leases).holds(slot) {
+    window = slot / window_spacing
+    is_fair_choice(
+      @map,
+      window,
+      (old @leases).vacated_in(window),
+      @fix.position,
+      slot % window_spacing,
+    )
+  }
 
   @now = if @now + 1 < slots_per_cycle { @now + 1 } else { 0 }
   @map.begin(@now)

@@ -28,6 +28,10 @@ pub spec fn Leases.holds(self, slot: Slot) -> Bool {
   @by_window[slot / window_spacing] is :held(place, _) and place == slot % window_spacing
 }
 
+pub spec fn Leases.vacated_in(self, window: Window) -> Place? {
+  if @by_window[window] is :vacated(place) { place } else { none }
+}
+
 // Uses a slot once, and returns how many more cycles it's kept for. One that the pace no longer
 // needs is given up now, so that others can have it.
 pub fn Leases.spend(edit self, window: Window, pace: Pace) -> CyclesLeft {

@@ -5,7 +5,7 @@ pub module
 
 must not panic
 
-import ./channel { Window, windows_per_cycle }
+import ./channel { Window, slots_per_cycle, windows_per_cycle }
 import ./fix { Fix }
 
 const underway_speed = 10  // 1 knot
@@ -30,6 +30,9 @@ pub fn Pace.of(fix: Fix) -> Pace {
     if is_turning { :steady } else { :idle }
   }
 }
+
+// The average number of slots from one report to the next.
+pub fn Pace.interval(self) -> Int { slots_per_cycle / @reports_per_cycle }
 
 // Whether a boat at this pace reports in one of its windows.
 pub fn Pace.reports_in(self, window: Window) -> Bool {

@@ -43,6 +43,26 @@ fn listens_first(boat: BoatId, fix: Fix, seed: Int, slots: [Inputs]) -> Bool {
   true
 }
 
+// A boat's first report comes at most 850 slots after its first cycle.
+fn joins_promptly(boat: BoatId, fix: Fix, seed: Int, slots: [Inputs]) -> Bool {
+  claim result
+
+  deadline = slots_per_cycle + 850
+  var radio = Radio.new(boat, fix, seed)
+  for time, inputs in slots {
+    invariant match radio.due {
+      some(due) => time + radio.slots_until(due) <= deadline
+      none => radio.slots_to_listen == max(slots_per_cycle - time, 0)
+        and (time <= slots_per_cycle or time - slots_per_cycle <= (radio.now + 1) % 800)
+    }
+
+    feed(edit radio, inputs)
+    if radio.next_slot() is not none { return true }
+  }
+
+  slots.size < deadline
+}
+
 // After a report, a boat is silent until the slot that it announced, and then reports again.
 fn reports_when_announced(boat: BoatId, fix: Fix, seed: Int, slots: [Inputs]) -> Bool {
   claim succeeds and result

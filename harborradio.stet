@@ -53,7 +53,11 @@ pub fn Radio.new(boat: BoatId, fix: Fix, seed: Int) -> Radio {
 
 // Sets what the boat reports from now on. A change of pace starts with the next report, whose slot
 // has already been announced.
-pub fn Radio.set_fix(edit self, fix: Fix) { @fix = fix }
+pub fn Radio.set_fix(edit self, fix: Fix) {
+  claim @fix == fix
+
+  @fix = fix
+}
 
 // Begins the next slot, and returns the frame to send in it, or none if the boat should listen.
 pub fn Radio.next_slot(edit self) -> Frame? {

@@ -50,7 +50,9 @@ pub fn Leases.skip_to_next(edit self, current: Window, pace: Pace) -> Window {
   claim current < end <= current + 8
   claim every window in 0..windows_per_cycle {
     if current < window < end {
-      not pace.reports_in(window) and old @by_window[window] is not :held(_, _)
+      not pace.reports_in(window)
+        and old @by_window[window] is not :held(_, _)
+        and @by_window[window] is :unused
     } else {
       @by_window[window] == old @by_window[window]
     }

@@ -25,6 +25,8 @@ pub fn choose(
   var best_rank = rank(map, window, best, here), ties = 1
   for place in best + 1..window_size {
     invariant best != vacated and best_rank == rank(map, window, best, here)
+
+    // The choice is fair because no place outranks it.
     invariant every seen in 0..place {
       seen == vacated or rank(map, window, seen, here) <= best_rank
     }

@@ -13,3 +13,13 @@
 5. Speeding up or turning never makes a boat report less often.
 6. Every report fits one slot, and is read just as it was sent. A damaged one is refused.
 7. A radio's memory is fixed in size, and nothing that it hears can crash it.
+
+## Other rules that a user would notice
+- A change of pace starts with the boat's next report, since that one's slot is already announced. For a moored boat, that's up to 21 seconds away.
+- A boat that slows down uses each extra slot once more, to announce that it's giving it up. So a reservation may end before its announced expiry.
+- A boat's first report is the only one that isn't announced, so two boats that join together can clash.
+- A boat that hears another announce a slot that it holds keeps that slot until it expires, since the other may be reusing it on purpose.
+- An owner's distance is from where it was last heard, in any slot.
+- The map names only one owner for each slot, the one that was nearest when they were heard. The others keep it occupied, by an unknown owner, for as long as they first announced, even if they leave early.
+- Equally good slots are chosen between at random. The same boat number, seed and inputs always give the same frames.
+- A report that has the radio's own boat number is treated like any other.

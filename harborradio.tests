@@ -58,8 +58,8 @@ test "boats that start together with one seed begin at different times, with sta
   expect expiries == Set.of([2, 3, 4, 5, 6, 7])
 }
 
-fn frame_from(boat: Int, east: Int, next_in: Int) -> Frame {
-  Report { boat: u16(boat), fix: moored_at(i32(east)), cycles_left: 7, next_in }.encode()
+fn frame_from(boat: Int, east: Int, next_in: Int, cycles_left: Int = 7) -> Frame {
+  Report { boat: u16(boat), fix: moored_at(i32(east)), cycles_left, next_in }.encode()
 }
 
 test "a boat keeps out of slots where it heard a report, a damaged frame or noise" (seed: Int) {
@@ -91,6 +91,60 @@ test "on a full channel, a boat takes the slots of the farthest boats, and still
 
   expect_promises_kept(log)
   expect log.all(sent => sent.time % 25 == 24)
+}
+
+test "a slot whose reservation ran out while the boat first listened is free" (seed: Int) {
+  var radio = Radio.new(1, moored_at(0), seed)
+  log = run(edit radio, cycle + 851, (edit radio_now, time, _) => {
+    if time % 10 == 9 and time < cycle - 1 {
+      // A near boat announces each slot that ends in 0, and nothing is heard there.
+      _ = radio_now.hear(frame_from(3, 50, 1))
+    } else if time % 10 != 0 {
+      _ = radio_now.hear(frame_from(2, 9000, 1000))
+    }
+  })
+
+  expect log[0].time % 10 == 0
+}
+
+fn Radio.run_to_report(edit self) -> Report {
+  loop {
+    if @next_slot() is some(frame) { return Report.decode(frame) }
+  }
+}
+
+test "another boat's reservation runs out on time in a slot where this one transmits" (seed: Int) {
+  var radio = Radio.new(1, moored_at(0), seed)
+  next_in = radio.run_to_report().next_in
+  contested = (radio.now + next_in) % cycle
+  _ = radio.next_slot()
+  _ = radio.hear(frame_from(2, 500, next_in - 1))
+  expect radio.map.occupancy(contested) == :owned(2)
+
+  // The boat keeps its slot, since the other may be reusing it on purpose.
+  _ = radio.run_to_report()
+  expect radio.now == contested and radio.map.occupancy(contested) == :free
+}
+
+test "a shared slot goes to the boat that's nearest to where this one is now" {
+  (east, nearest) = each((i32(1000), u16(2)), (i32(5000), u16(3)))
+  frames = [frame_from(2, 2000, 100), frame_from(3, 4000, 100)]
+  var radio = Radio.new(1, moored_at(0), 1)
+  radio.set_fix(moored_at(east))
+  _ = radio.next_slot()
+  for at in each([0, 1], [1, 0]) { _ = radio.hear(frames[at]) }
+  expect radio.map.occupancy(radio.now) == :owned(nearest)
+  expect radio.map.occupancy((radio.now + 100) % cycle) == :owned(nearest)
+}
+
+test "a report with the radio's own boat number is treated like any other" {
+  var radio = Radio.new(1, moored_at(0), 1)
+  _ = radio.next_slot()
+  frame = frame_from(1, 300, 100)
+  expect radio.hear(frame) == Report.decode(frame)
+  expect radio.map.occupancy(radio.now) == :owned(1)
+  expect radio.map.occupancy((radio.now + 100) % cycle) == :owned(1)
+  expect radio.map.squared_distance(1, radio.fix.position) == 300 * 300
 }
 
 fn moving(speed: Int, turn_rate: Int = 0) -> Fix { Fix { ..moored_at(0), speed, turn_rate } }

@@ -32,6 +32,20 @@ test "the strongest signal in range is read only if it's well above the rest" {
   expect listen(edit radio, [sent_from(1, 10), sent_from(0, 0)], 5000 * 5000) is none
 }
 
+// Boat 1 is at the very edge of boat 0's range, and boats 2 and 3 are a meter beyond it.
+test "a report is delivered to each other boat in range, and to no others" {
+  fixes = [fix_at(0), fix_at(3000, 4000), fix_at(0, 5001), fix_at(-5001)]
+  var harbor = Harbor.new(5000, 1), deliveries = Set<Delivery>()
+  for fix in fixes { _ = harbor.launch(fix) }
+  for _ in 0..2 * cycle { harbor.next_slot(delivery => deliveries.add(delivery)) }
+  expect deliveries == Set.of([
+    Delivery { from: 0, to: 1, squared_distance: 25_000_000, was_received: true },
+    Delivery { from: 1, to: 0, squared_distance: 25_000_000, was_received: true },
+    Delivery { from: 1, to: 2, squared_distance: 10_002_001, was_received: true },
+    Delivery { from: 2, to: 1, squared_distance: 10_002_001, was_received: true },
+  ])
+}
+
 data Tally { received: Int = 0, lost: Int = 0 }
 
 // Runs the harbor, and counts the deliveries between boats that are at most `meters` apart.
@@ -93,6 +107,64 @@ test "with half again as many reports as slots, close boats still hear each othe
   _ = harbor.run(10)
   close = harbor.run(2, meters: 2000.0)
   expect close.received > 10_000 and close.lost * 100 < close.received
+}
+
+// The plain version runs radios of its own, and works out the channel for one listener at a time.
+// If the harbor gave a radio anything else to hear, that radio would soon send other frames.
+test "a crowded harbor agrees with a plain version of the channel" {
+  range: Range = 6000
+  seed = 5_000_000_007
+  var harbor = Harbor.new(range, seed), radios = List<Radio>(), rng = random.new(seed)
+  for _ in 0..60 {
+    fix = fix_at(rng.below(12_000), rng.below(12_000), 90, 60)
+    radios.push(Radio.new(harbor.launch(fix), fix, seed))
+  }
+
+  var lost = 0, captured = 0
+  for _ in 0..4 * cycle {
+    var deliveries = List<Delivery>(), expected = List<Delivery>(), on_air = List<Transmission>()
+    harbor.next_slot(delivery => deliveries.push(delivery))
+    for edit radio in radios {
+      frame = radio.next_slot() else continue
+      on_air.push(Transmission { boat: radio.boat, position: radio.fix.position, frame })
+    }
+
+    expect harbor.on_air == on_air
+    for edit radio in radios {
+      here = radio.fix.position
+      in_range = on_air.filter(sent => meters(sent.position, here) <= F64(range))
+      var was_read = false
+      for sent in in_range {
+        if sent.boat == radio.boat { continue }
+        was_received =
+          not in_range.any(other => other.boat == radio.boat) and stands_out(sent, in_range, here)
+        if was_received { _ = radio.hear(sent.frame) }
+        was_read = was_read or was_received
+        lost += Int(not was_received)
+        captured += Int(was_received and in_range.size > 1)
+        squared_distance = sent.position.squared_distance(here)
+        expected.push(Delivery { from: sent.boat, to: radio.boat, squared_distance, was_received })
+      }
+
+      is_listening = not on_air.any(sent => sent.boat == radio.boat)
+      if is_listening and not was_read and not in_range.is_empty() { radio.hear_noise() }
+    }
+
+    expect deliveries == expected
+  }
+
+  expect lost > 1000 and captured > 1000
+}
+
+fn meters(from: Position, to: Position) -> F64 {
+  F64(from.east - to.east).hypot(F64(from.north - to.north))
+}
+
+// Whether a signal is 10 dB above the rest together.
+fn stands_out(sent: Transmission, in_range: [Transmission], here: Position) -> Bool {
+  rest = in_range.filter(other => other.boat != sent.boat)
+  meters(sent.position, here).powi(-4)
+    >= 10.0 * rest.sum(other => meters(other.position, here).powi(-4))
 }
 
 test "a harbor has room for every boat number, and no more" {

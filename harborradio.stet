@@ -14,7 +14,7 @@ import random { Rng }
 import ./channel { Slot, slot_at, slots_per_cycle, window_size, window_spacing }
 import ./fix
 import ./leases { Leases }
-import ./pace { Pace }
+import ./pace { Pace, promised_rate }
 import ./report
 import ./selection { is_fair_choice }
 import ./slot_map { SlotMap }
@@ -41,9 +41,13 @@ pub type Radio {
   due: Slot? = none,
 }
   claim if @due is some(slot) { @leases.holds(slot) }
+  claim every pub method { @boat == old @boat }
+  claim every pub method except [set_fix] { @fix == old @fix }
 
 // Boats may share a seed, since each takes its own stream of random numbers from it.
 pub fn Radio.new(boat: BoatId, fix: Fix, seed: Int) -> Radio {
+  claim result.boat == boat and result.fix == fix
+
   var rng = random.stream(seed, boat)
 
   // Counting from a random slot spreads out the windows of boats that are switched on together.
@@ -69,7 +73,7 @@ pub fn Radio.next_slot(edit self) -> Frame? {
     sent = Report.decode(frame)
     sent.boat == @boat
       and sent.fix == @fix
-      and sent.next_in < Pace.of(@fix).interval() + window_size
+      and sent.next_in < slots_per_cycle / promised_rate(@fix) + window_size
   }
 
   // A slot that the boat didn't already hold is a fair choice, by its own map and position.

@@ -20,7 +20,16 @@ pub table Pace | reports_per_cycle: Int {
   urgent       | 24
 }
 
+// The rates that README.md promises. The numbers are written out, so that a slip in the constants
+// or the table above can't change the claims too.
+pub spec fn promised_rate(fix: Fix) -> Int {
+  on_course = if fix.speed < 10 { 3 } else if fix.speed < 70 { 6 } else { 12 }
+  if -30 < fix.turn_rate < 30 { on_course } else { 2 * on_course }
+}
+
 pub fn Pace.of(fix: Fix) -> Pace {
+  claim result.reports_per_cycle == promised_rate(fix)
+
   is_turning = fix.turn_rate.abs() >= turning_rate
   if fix.speed >= fast_speed {
     if is_turning { :urgent } else { :brisk }
@@ -32,7 +41,11 @@ pub fn Pace.of(fix: Fix) -> Pace {
 }
 
 // The average number of slots from one report to the next.
-pub fn Pace.interval(self) -> Int { slots_per_cycle / @reports_per_cycle }
+pub fn Pace.interval(self) -> Int {
+  claim result * @reports_per_cycle == slots_per_cycle
+
+  slots_per_cycle / @reports_per_cycle
+}
 
 // Whether a boat at this pace reports in one of its windows.
 pub fn Pace.reports_in(self, window: Window) -> Bool {
@@ -44,4 +57,14 @@ pub proof fn more_motion_never_means_fewer_reports(calm: Fix, lively: Fix) {
   require calm.speed <= lively.speed, calm.turn_rate.abs() <= lively.turn_rate.abs()
 
   claim Pace.of(calm).reports_per_cycle <= Pace.of(lively).reports_per_cycle
+}
+
+// The pace does rise: getting under way, reaching 7 knots or starting a turn at least doubles it.
+pub proof fn enough_motion_doubles_the_reports(calm: Fix, lively: Fix) {
+  require calm.speed <= lively.speed, calm.turn_rate.abs() <= lively.turn_rate.abs()
+  require calm.speed < 10 <= lively.speed
+    or calm.speed < 70 <= lively.speed
+    or calm.turn_rate.abs() < 30 <= lively.turn_rate.abs()
+
+  claim Pace.of(lively).reports_per_cycle >= 2 * Pace.of(calm).reports_per_cycle
 }

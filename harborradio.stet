@@ -5,13 +5,13 @@
 
 pub module
 
-part proved
+part proved, proofs/reporting
 
 must not panic
 
 import random { Rng }
 
-import ./channel { Slot, slot_at, slots_per_cycle, window_size, window_spacing }
+import ./channel { Slot, slot_at, slots_per_cycle, window_size, window_spacing, windows_per_cycle }
 import ./fix
 import ./leases { Leases }
 import ./pace { Pace, promised_rate }
@@ -134,6 +134,9 @@ fn Radio.wait_to_join(edit self) {
 // Uses the current slot, and settles which one comes next.
 fn Radio.next_report(edit self) -> Report {
   proved require @due == @now
+
+  claim @due == announced_slot(@now, result)
+  claim leases_follow(old @leases, @leases, @now, result)
 
   pace = Pace.of(@fix)
   window = @now / window_spacing

@@ -116,3 +116,38 @@ spec fn Radio.is_bound_by(self, slot: Slot, cycles_left: Int) -> Bool {
       or (due / window_spacing == window and due < slot and @slots_until(due) < @slots_until(slot))
   }
 }
+
+// A boat doesn't crowd the channel. Once it has gone a cycle without reporting a fix that calls for
+// more than the calm pace, its reports are as far apart as that pace's, to within a window. With
+// `next_slot`'s upper limit on that gap, this means that a boat reports more often at each pace
+// than it does once it has settled to the one below.
+fn slows_down_within_a_cycle(
+  boat: BoatId,
+  fix: Fix,
+  seed: Int,
+  slots: [Inputs],
+  calm: Pace,
+) -> Bool {
+  claim succeeds and result
+
+  var radio = Radio.new(boat, fix, seed), settled_at = 0
+  for time, inputs in slots {
+    invariant 0 <= settled_at <= time + slots_per_cycle
+    invariant match radio.due {
+      some(due) => extras_end(radio.leases, calm, due, settled_at - time - radio.slots_until(due))
+      none => radio.leases.by_window.all(lease => lease is :unused)
+    }
+
+    feed(edit radio, inputs)
+    spec before = radio
+    frame = begin_slot(edit radio) else continue
+    sent = Report.decode(frame)
+    pace = Pace.of(sent.fix)
+    spec slack = settled_at - time - 1
+    if pace.reports_per_cycle > calm.reports_per_cycle { settled_at = time + slots_per_cycle + 1 }
+    proof extras_run_out(before.leases, radio.leases, radio.now, sent, calm, slack)
+    if time >= settled_at and sent.next_in <= calm.interval() - window_size { return false }
+  }
+
+  true
+}

@@ -46,6 +46,7 @@ pub type Radio {
 
 // Boats may share a seed, since each takes its own stream of random numbers from it.
 pub fn Radio.new(boat: BoatId, fix: Fix, seed: Int) -> Radio {
+  claim never allocates
   claim result.boat == boat and result.fix == fix
 
   var rng = random.stream(seed, boat)
@@ -58,6 +59,7 @@ pub fn Radio.new(boat: BoatId, fix: Fix, seed: Int) -> Radio {
 // Sets what the boat reports from now on. A change of pace starts with the next report, whose slot
 // has already been announced.
 pub fn Radio.set_fix(edit self, fix: Fix) {
+  claim never allocates
   claim @fix == fix
 
   @fix = fix
@@ -99,6 +101,10 @@ pub fn Radio.next_slot(edit self) -> Frame? {
 pub fn Radio.hear(edit self, bytes: [u8]) -> Report fails Damaged {
   claim never allocates
   claim terminates
+
+  // The caller gets just what the frame says, or else why it was refused.
+  claim if Report.decode(bytes) returns sent { succeeds and result == sent }
+  claim if Report.decode(bytes) fails damage { fails damage }
 
   heard = Report.decode(bytes) catch damage {
     @hear_noise()

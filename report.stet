@@ -72,9 +72,26 @@ pub fn Report.encode(self) -> Frame {
 }
 
 pub fn Report.decode(bytes: [u8]) -> Report fails Damaged {
+  claim if bytes.size != frame_size { fails :wrong_size }
+
   if bytes.size != frame_size { fail :wrong_size }
   if bytes.load_le32(body_size) != crc.crc32c(0, bytes[..body_size]) { fail :bad_checksum }
   unpack(bytes.load_le64(0), bytes.load_le32(8)) else fail :out_of_range
+}
+
+// A frame is refused if any one of its bytes has changed, however many bits of it.
+pub proof fn a_changed_byte_is_refused(frame: Frame, damaged: Frame, at: Int) {
+  require 0 <= at < frame_size, Report.decode(frame) succeeds
+  require every i in 0..frame_size { (damaged[i] != frame[i]) == (i == at) }
+
+  claim Report.decode(damaged) fails :bad_checksum
+
+  if at < body_size {
+    prove damaged[..body_size] == frame[..body_size].with_item_at(at, damaged[at])
+    crc.crc32c_shows_change(0, frame[..body_size], at, damaged[at])
+  } else {
+    prove damaged[..body_size] == frame[..body_size]
+  }
 }
 
 fn pack(report: Report) -> (u64, u32) {

@@ -23,6 +23,7 @@ pub data Fix { position: Position, speed: Speed = 0, course: Course = 0, turn_ra
 // In square meters. It orders distances exactly, with no square root.
 pub fn Position.squared_distance(self, other: Position) -> Int {
   claim 0 <= result < 1 << 43
+  claim result == (Int(@east) - other.east).power(2) + (Int(@north) - other.north).power(2)
 
   east = Int(@east) - Int(other.east)
   north = Int(@north) - Int(other.north)

@@ -5,7 +5,7 @@
 
 pub module
 
-part proved, proofs/reporting
+part proved, logged, proofs/reporting
 
 must not panic
 
@@ -17,6 +17,7 @@ import ./leases { Leases }
 import ./pace { Pace, promised_rate }
 import ./report
 import ./selection { is_fair_choice }
+import ./signals { Signal }
 import ./slot_map { SlotMap }
 
 pub type BoatId = report.BoatId

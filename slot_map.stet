@@ -3,11 +3,14 @@
 // A reservation is kept as a count of the uses that it has left, which goes down as its slot comes
 // around. So there's no clock to overflow, and no sweep for expired entries.
 
+part proofs/slot_map
+
 must not panic
 
 import ./channel { Slot, slots_per_cycle }
 import ./fix { Position }
 import ./report { BoatId, Report, max_boats, max_cycles_left }
+import ./signals { Booking, Signal }
 
 // What's expected in a slot, the next time that it comes around.
 pub type Occupancy = free | owned(BoatId) | unknown_owner

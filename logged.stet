@@ -3,7 +3,7 @@
 part of harborradio
 
 // Time starts at the radio's own first slot number, so that the two count slots alike.
-spec data Log { time: Int, signals: List<Signal> = [] }
+spec data Log { time: Int, signals: List<Signal> = [] } where time >= 0
 
 spec fn Log.after(self, report: Report?, here: Position) -> Log {
   Log { ..self, signals: @signals + [Signal { time: @time, here, report }] }
@@ -13,6 +13,7 @@ spec fn Log.after(self, report: Report?, here: Position) -> Log {
 type LoggedRadio { radio: Radio, log: ProofOnly<Log> }
   claim @radio.now == @log.time % slots_per_cycle
   claim @radio.map.matches(@log.signals, @log.time)
+  claim signals.is_before(@log.signals, @log.time + 1)
 
 fn LoggedRadio.new(boat: BoatId, fix: Fix, seed: Int) -> LoggedRadio {
   radio = Radio.new(boat, fix, seed)

@@ -10,7 +10,7 @@ import ./report { BoatId, Report }
 import ./slot_map { Occupancy }
 
 // Something that a boat heard while it was at `here`. Noise and damaged frames have no report.
-pub spec data Signal { time: Int, here: Position, report: Report? }
+pub spec data Signal { time: Int, here: Position, report: Report? } where time >= 0
 
 pub spec fn Signal.was_in(self, slot: Int) -> Bool { @time % slots_per_cycle == slot }
 
@@ -41,6 +41,8 @@ pub spec fn squared_distance(log: [Signal], boat: BoatId, here: Position) -> Int
 pub spec data Booking { owner: BoatId = 0, owner_until: Int = 0, others_until: Int = 0 }
 
 pub spec fn booking(log: [Signal], slot: Int) -> Booking {
+  claim result.owner_until == 0 or result.owner_until % slots_per_cycle == slot
+
   signal = log.last() else return Booking {}
   before = booking(log[..log.size - 1], slot)
   until = signal.books_until(slot) else return before
@@ -71,4 +73,82 @@ pub spec fn expected_at(log: [Signal], time: Int) -> Occupancy {
   } else {
     :free
   }
+}
+
+// `booking` restates the rules in NOTES.md, and would share their mistakes. So the laws below judge
+// it by what each boat said. They're about any time `at` that's later than the whole log.
+
+pub spec fn is_before(log: [Signal], at: Int) -> Bool {
+  at > 0 and every signal in log { signal.time < at }
+}
+
+// Whether a boat will transmit at a time, by the last word that was heard from it.
+pub spec fn has_reserved(log: [Signal], boat: BoatId, at: Int) -> Bool {
+  signal = log.last() else return false
+  if signal.report is some(sent) and sent.boat == boat {
+    ahead = at - signal.time
+    if ahead % slots_per_cycle == 0 { return ahead / slots_per_cycle <= sent.cycles_left }
+    if ahead == sent.next_in { return true }
+  }
+
+  has_reserved(log[..log.size - 1], boat, at)
+}
+
+// Whether a signal gives any reason to expect another at a time.
+pub spec fn Signal.foretells(self, at: Int) -> Bool {
+  ahead = at - @time
+  sent = @report else return ahead == slots_per_cycle
+  ahead == sent.next_in
+    or (ahead % slots_per_cycle == 0 and ahead / slots_per_cycle <= sent.cycles_left)
+}
+
+// No reservation is overlooked, however many boats share the slot.
+pub proof fn a_reserved_slot_is_never_free(log: [Signal], boat: BoatId, at: Int) {
+  require is_before(log, at), has_reserved(log, boat, at)
+
+  spec booked = booking(log, at % slots_per_cycle)
+
+  claim (booked.owner == boat and booked.owner_until >= at) or booked.others_until >= at
+  claim expected_at(log, at) is not :free
+}
+
+// A slot in which something couldn't be read isn't free in the next cycle.
+pub proof fn noise_is_never_overlooked(log: [Signal], index: Int) {
+  require 0 <= index < log.size, log[index].report is none
+
+  spec at = log[index].time + slots_per_cycle
+
+  claim booking(log, at % slots_per_cycle).others_until >= at
+  claim expected_at(log, at) is not :free
+
+  if index < log.size - 1 { noise_is_never_overlooked(log[..log.size - 1], index) }
+}
+
+// A slot is never put down to a boat that doesn't have it, or that has given it up.
+pub proof fn a_known_owner_has_reserved_its_slot(log: [Signal], at: Int) {
+  require is_before(log, at)
+
+  claim if expected_at(log, at) is :owned(boat) { has_reserved(log, boat, at) }
+}
+
+// Nothing that was heard outlasts its expiry.
+pub proof fn an_unannounced_slot_is_free(log: [Signal], at: Int) {
+  require is_before(log, at), every signal in log { not signal.foretells(at) }
+
+  claim expected_at(log, at) is :free
+}
+
+// When a boat is heard to reserve a slot for the coming cycle, the slot gets a known owner. That's
+// no farther away than this boat, or than the owner that the slot had.
+pub proof fn the_nearer_boat_is_named(earlier: [Signal], signal: Signal, sent: Report, at: Int) {
+  spec log = earlier + [signal]
+
+  require signal.report == sent and signal.foretells(at)
+  require signal.time < at <= signal.time + slots_per_cycle
+
+  claim expected_at(log, at) is :owned(owner)
+    and squared_distance(log, owner, signal.here) <= sent.fix.position.squared_distance(signal.here)
+    and if expected_at(earlier, at) is :owned(former) {
+      squared_distance(log, owner, signal.here) <= squared_distance(log, former, signal.here)
+    }
 }

@@ -5,15 +5,17 @@
 
 pub module
 
-part proved, logged, proofs/reporting
+part proved, logged, proofs/reporting, proofs/choosing
 
 must not panic
 
 import random { Rng }
 
-import ./channel { Slot, slot_at, slots_per_cycle, window_size, window_spacing, windows_per_cycle }
+import ./channel {
+  Place, Slot, Window, slot_at, slots_per_cycle, window_size, window_spacing, windows_per_cycle,
+}
 import ./fix
-import ./leases { Leases }
+import ./leases { Lease, Leases }
 import ./pace { Pace, promised_rate }
 import ./report
 import ./selection { is_fair_choice }

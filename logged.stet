@@ -52,3 +52,86 @@ fn LoggedRadio.feed(edit self, inputs: [Input]) {
     }
   }
 }
+
+// One of the boat's own reports.
+spec data Use { time: Int, cycles_left: Int }
+
+// What a boat had heard, and where it was, at the moment when it settled on a slot.
+spec data Outlook { signals: List<Signal>, here: Position }
+
+spec fn LoggedRadio.outlook(self) -> Outlook {
+  Outlook { signals: @log.signals, here: @radio.fix.position }
+}
+
+// Whether a boat may report at a time, given its last report in that selection window. It has to
+// keep the slot that it said it would keep, and otherwise no slot in the window may be a better
+// choice, apart from one that it has just vacated.
+spec fn Outlook.justifies(self, at: Int, last: Use?) -> Bool {
+  opens = at - at % window_spacing
+  if last is some(use) and use.cycles_left > 0 { return at == use.time + slots_per_cycle }
+  at < opens + window_size and every rival in opens..opens + window_size {
+    (last is some(use) and rival == use.time + slots_per_cycle) or not @prefers(rival, at)
+  }
+}
+
+// A free slot is better than any other, and a known owner's is better than a nearer or unknown
+// one's.
+spec fn Outlook.prefers(self, rival: Int, taken: Int) -> Bool {
+  match (signals.expected_at(@signals, rival), signals.expected_at(@signals, taken)) {
+    (_, :free) | (:unknown_owner, _) => false
+    (:free, _) | (:owned(_), :unknown_owner) => true
+    (:owned(rival_owner), :owned(owner)) => signals.squared_distance(@signals, rival_owner, @here)
+      > signals.squared_distance(@signals, owner, @here)
+  }
+}
+
+// Every report is in a slot that's justified by what the boat had heard. A slot is settled when the
+// report before announces it, or for the first report, just before its window opens.
+fn chooses_by_what_it_heard(
+  boat: BoatId,
+  fix: Fix,
+  seed: Int,
+  slots: [Inputs],
+  watched: Window,
+) -> ProofOnly<Bool> {
+  claim succeeds and result
+
+  var logged = LoggedRadio.new(boat, fix, seed), has_joined = false
+  spec var outlook = Outlook { signals: [], here: fix.position }
+  spec var last: Use? = none
+  spec var is_justified = true
+  for inputs in slots {
+    invariant is_justified
+    invariant has_joined or (logged.radio.is_joining() and last is none)
+    invariant if logged.radio.due is some(due) {
+      at = logged.log.time + logged.radio.slots_until(due)
+      is_on_course(logged.radio.leases, at, watched, outlook, last)
+    } else {
+      not has_joined
+    }
+
+    logged.feed(inputs)
+    spec before = logged.radio
+    frame = logged.next_slot()
+    spec time = logged.log.time
+    if frame is some(bytes) {
+      sent = Report.decode(bytes)
+      proof reporting_stays_on_course(before.leases, logged, sent, watched, outlook, last)
+      if logged.radio.now / window_spacing == watched {
+        spec is_justified = is_justified and outlook.justifies(time, last)
+        spec last = Use { time, cycles_left: sent.cycles_left }
+      }
+
+      has_joined = true
+      spec outlook = logged.outlook()
+    } else if not has_joined and (logged.radio.now + 1) % window_spacing == 0 {
+      proof if logged.radio.due is some(due) {
+        logged.choice_is_justified(time + 1 + due % window_spacing, none, none)
+      }
+
+      spec outlook = logged.outlook()
+    }
+  }
+
+  proof_only(is_justified)
+}

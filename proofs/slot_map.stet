@@ -26,3 +26,14 @@ spec fn Entry.matches(self, booked: Booking, time: Int, next: Int) -> Bool {
 spec fn lasts_until(uses: Int, until: Int, time: Int, next: Int) -> Bool {
   if uses > 0 { until == next + (uses - 1) * slots_per_cycle } else { until <= time }
 }
+
+pub proof fn SlotMap.shows_what_is_expected(self, log: [Signal], time: Int, at: Int) {
+  require @matches(log, time), time < at <= time + slots_per_cycle
+
+  claim @occupancy(at % slots_per_cycle) == signals.expected_at(log, at)
+  claim every boat: BoatId {
+    every here: Position {
+      @squared_distance(boat, here) == signals.squared_distance(log, boat, here)
+    }
+  }
+}

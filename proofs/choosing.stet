@@ -1,0 +1,112 @@
+// Why each slot that a boat chooses is justified by what it had heard.
+
+part of harborradio
+
+// A boat that hasn't reported yet holds at most one slot, in the window that's open or about to be.
+spec fn Radio.is_joining(self) -> Bool {
+  due = @due else return @leases.by_window.all(lease => lease is :unused)
+  @slots_until(due) <= due % window_spacing + 1 and every window in 0..windows_per_cycle {
+    window == due / window_spacing or @leases.by_window[window] is :unused
+  }
+}
+
+// The next report is at `at`. Either that's in the watched window and is justified, or the watched
+// window's lease says what the boat last announced there.
+spec fn is_on_course(
+  leases: Leases,
+  at: Int,
+  watched: Window,
+  outlook: Outlook,
+  last: Use?,
+) -> Bool {
+  window = at % slots_per_cycle / window_spacing
+  if window == watched { return outlook.justifies(at, last) }
+
+  windows_ahead = if watched > window {
+    watched - window
+  } else {
+    watched - window + windows_per_cycle
+  }
+
+  opens = at - at % window_spacing + windows_ahead * window_spacing
+  remembers(leases.by_window[watched], opens, last)
+}
+
+// Whether a lease agrees with the last report in its window, which next opens at `opens`.
+spec fn remembers(lease: Lease, opens: Int, last: Use?) -> Bool {
+  use = last else return lease is :unused
+  match lease {
+    :held(place, _) => use.cycles_left > 0 and use.time + slots_per_cycle == opens + place
+    :vacated(place) => use.cycles_left == 0 and use.time + slots_per_cycle == opens + place
+    :unused => use.cycles_left == 0
+  }
+}
+
+// A choice that's fair by the map is fair by the log.
+proof fn LoggedRadio.choice_is_justified(self, at: Int, vacated: Place?, last: Use?) {
+  spec opens = at - at % window_spacing
+  spec window = at % slots_per_cycle / window_spacing
+
+  require @log.time < opens <= @log.time + slots_per_cycle - window_size
+  require at % window_spacing < window_size
+  require is_fair_choice(@radio.map, window, vacated, @radio.fix.position, at % window_spacing)
+  require if last is some(use) { use.cycles_left == 0 }
+  require if vacated is some(place) {
+    last is some(use) and use.time + slots_per_cycle == opens + place
+  }
+
+  claim @outlook().justifies(at, last)
+
+  prove every place in 0..window_size {
+    @radio.map.occupancy(slot_at(window, place)) == signals.expected_at(@log.signals, opens + place)
+  } by {
+    prove (opens + place) % slots_per_cycle == slot_at(window, place)
+    @radio.map.shows_what_is_expected(@log.signals, @log.time, opens + place)
+  }
+
+  prove every rival in opens..opens + window_size {
+    vacated == rival - opens or not @outlook().prefers(rival, at)
+  } by {
+    prove @radio.map.occupancy(slot_at(window, rival - opens))
+      == signals.expected_at(@log.signals, rival)
+    prove @radio.map.occupancy(slot_at(window, at - opens)) == signals.expected_at(@log.signals, at)
+  }
+}
+
+proof fn reporting_stays_on_course(
+  before: Leases,
+  after: LoggedRadio,
+  sent: Report,
+  watched: Window,
+  outlook: Outlook,
+  last: Use?,
+) {
+  spec time = after.log.time
+  spec radio = after.radio
+  spec due = announced_slot(radio.now, sent)
+  spec window = due / window_spacing
+  spec is_watched = radio.now / window_spacing == watched
+
+  require is_on_course(before, time, watched, outlook, last)
+  require leases_follow(before, radio.leases, radio.now, sent)
+  require before.holds(due)
+    or is_fair_choice(
+      radio.map,
+      window,
+      before.vacated_in(window),
+      radio.fix.position,
+      due % window_spacing,
+    )
+
+  claim is_on_course(
+    radio.leases,
+    time + sent.next_in,
+    watched,
+    after.outlook(),
+    if is_watched { Use { time, cycles_left: sent.cycles_left } } else { last },
+  )
+
+  if window == watched and not before.holds(due) {
+    after.choice_is_justified(time + sent.next_in, before.vacated_in(window), last)
+  }
+}

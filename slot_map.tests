@@ -58,6 +58,29 @@ test "a shared slot is the nearest boat's, and is occupied until both have left"
   expect map.forecast(5) == [:owned(1), :owned(1), :unknown_owner]
 }
 
+test "of two boats that are equally near, the one that was heard first stays the owner" {
+  var map = SlotMap.new()
+  map.record(5, report_from(1, 100, 1), here)
+  map.record(5, report_from(2, -100, 2), here)
+  expect map.forecast(5) == [:owned(1), :unknown_owner]
+}
+
+test "a boat that isn't a slot's named owner isn't compared again until it's heard there" {
+  var map = SlotMap.new()
+  map.record(5, report_from(1, 100, 3), here)
+  map.record(5, report_from(2, 200, 3), here)
+
+  // The owner sails off, and then a third boat is nearer than it, though not the nearest.
+  map.record(900, report_from(1, 9000, 3), here)
+  expect map.occupancy(5) == :owned(1)
+  map.record(5, report_from(3, 5000, 3), here)
+  expect map.occupancy(5) == :owned(3)
+
+  // Boat 2 announces the slot in its report before, as it does in every cycle.
+  map.record(2305, report_from(2, 200, 3, next_in: 100), here)
+  expect map.occupancy(5) == :owned(2)
+}
+
 test "noise occupies a slot for one cycle, and doesn't hide a known owner" {
   var map = SlotMap.new()
   map.record_noise(4)

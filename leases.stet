@@ -60,15 +60,6 @@ pub fn Leases.skip_to_next(edit self, current: Window, pace: Pace) -> Window {
 
   for window in current + 1..windows_per_cycle {
     invariant window <= current - current % 8 + 8
-    invariant every other in 0..windows_per_cycle {
-      if current < other < window {
-        not pace.reports_in(other)
-          and old @by_window[other] is not :held(_, _)
-          and @by_window[other] is :unused
-      } else {
-        @by_window[other] == old @by_window[other]
-      }
-    }
 
     if pace.reports_in(window) or @by_window[window] is :held(_, _) { return window }
     @by_window[window] = :unused

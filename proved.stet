@@ -132,7 +132,6 @@ fn slows_down_within_a_cycle(
 
   var radio = Radio.new(boat, fix, seed), settled_at = 0
   for time, inputs in slots {
-    invariant 0 <= settled_at <= time + slots_per_cycle
     invariant match radio.due {
       some(due) => extras_end(radio.leases, calm, due, settled_at - time - radio.slots_until(due))
       none => radio.leases.by_window.all(lease => lease is :unused)

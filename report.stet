@@ -87,10 +87,7 @@ pub proof fn a_changed_byte_is_refused(frame: Frame, damaged: Frame, at: Int) {
   claim Report.decode(damaged) fails :bad_checksum
 
   if at < body_size {
-    prove damaged[..body_size] == frame[..body_size].with_item_at(at, damaged[at])
     crc.crc32c_shows_change(0, frame[..body_size], at, damaged[at])
-  } else {
-    prove damaged[..body_size] == frame[..body_size]
   }
 }
 

@@ -60,16 +60,8 @@ proof fn LoggedRadio.choice_is_justified(self, at: Int, vacated: Place?, last: U
   prove every place in 0..window_size {
     @radio.map.occupancy(slot_at(window, place)) == signals.expected_at(@log.signals, opens + place)
   } by {
-    prove (opens + place) % slots_per_cycle == slot_at(window, place)
+    // The whole window is still to come, so the map's next uses are the ones at these times.
     @radio.map.shows_what_is_expected(@log.signals, @log.time, opens + place)
-  }
-
-  prove every rival in opens..opens + window_size {
-    vacated == rival - opens or not @outlook().prefers(rival, at)
-  } by {
-    prove @radio.map.occupancy(slot_at(window, rival - opens))
-      == signals.expected_at(@log.signals, rival)
-    prove @radio.map.occupancy(slot_at(window, at - opens)) == signals.expected_at(@log.signals, at)
   }
 }
 

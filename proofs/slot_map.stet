@@ -27,6 +27,7 @@ spec fn lasts_until(uses: Int, until: Int, time: Int, next: Int) -> Bool {
   if uses > 0 { until == next + (uses - 1) * slots_per_cycle } else { until <= time }
 }
 
+// A map that matches a log gives the log's answers, for any slot in the coming cycle and any boat.
 pub proof fn SlotMap.shows_what_is_expected(self, log: [Signal], time: Int, at: Int) {
   require @matches(log, time), time < at <= time + slots_per_cycle
 

@@ -64,20 +64,39 @@ A radio is about 42 KB. With a report in every slot, it takes about 40 ns a slot
 
 ## What's proved
 
-These hold however the boat moves and whatever it hears.
+These hold however the boat moves and whatever it hears. The laws about a radio's whole life are in proved.stet and logged.stet.
 
-- A boat is silent for its first full cycle, and sends its first report within 850 slots after that.
-- It takes a slot that its map shows as occupied only if the window has no free one, and then no known owner there is farther away. The slot that it has just vacated doesn't count as part of the window. Keeping the map up to date and measuring distances are only tested.
+**When a boat transmits**
+- It's silent for its first full cycle, and sends its first report within 850 slots after that.
 - It never holds a slot past the announced expiry: if it uses a slot in two cycles running, it announces fewer cycles left the second time, and after announcing 0 it's silent there in the next cycle.
-- Each report has the boat's latest fix, and the next one comes exactly in the slot that it announces, less than 50 slots later than its pace calls for.
-- More speed or a harder turn never gives a slower pace. The thresholds, and that the pace rises at all, are only tested.
+- Each report has the boat's number and latest fix, and the next one comes exactly in the slot that it announces.
+
+**Which slot it takes**
+- It keeps a slot that it announced it would keep. When it chooses a new one, it takes an occupied slot only if the window has no free one, and then no known owner there is farther away. The slot that it has just vacated doesn't count as part of the window.
+- That's judged by a log of all that the radio was given to hear (signals.stet), which its map is proved always to match. It includes what came while the boat first listened or was transmitting, and reports with its own number.
+- A slot is never thought free while a boat that was heard still has it reserved, or in the cycle after noise or a damaged frame. One that no report announced, and that had no noise a cycle before, is always thought free. So nothing outlasts its expiry.
+- A slot's known owner really has it reserved, by the last word that was heard from it. Its distance is exact, from where it was last heard to where this boat is now.
+- When a boat is heard to reserve a slot, that slot's known owner is then no farther away than this boat, or than the owner that it had.
+
+**How often it reports**
+- The paces and their thresholds are those above. More speed or a harder turn never gives a slower pace, and crossing a threshold at least doubles it.
+- The next report is never 50 slots or more later than the pace calls for. Nor is it that much sooner, once more than a cycle has passed since the boat last reported at a quicker pace.
+
+**Frames and memory**
 - A frame fits one slot at 9,600 bits a second, and is read back as the report that was sent.
-- A radio never panics, and `next_slot`, `hear` and `hear_noise` never allocate.
+- A frame is refused if it has the wrong size, or if any one of its bytes has changed.
+- A radio never panics, and none of its five calls allocates.
+
+### Where the proofs stop
+- They're about one radio and what it's given. A boat that it never heard may be using a slot that it thinks free, and an owner may have moved since it was heard. The caller has to call `next_slot` once in every slot.
+- A slot has one known owner, who is compared only with a boat that's just been heard to reserve it. So it isn't always the nearest of all who share the slot (NOTES.md).
+- A slot is judged when it's chosen, which is in the report before, or for the first report, just before its window opens. What's heard after that doesn't move it.
+- They assume the claims of Stet's own libraries, which supply the checksum and the random numbers. The compiler checks allocation in this package's native build, and not in an importer's.
 
 ## What's only tested
 
-- Damaged frames are refused, including each flip of one or two bits in a sample.
-- The map never shows a slot as free while a boat that it heard still holds it.
-- Expiries are staggered, and a boat that slows down hands back its extra slots within a cycle.
+- A sample frame is refused with any two of its bits flipped, and an impossible field is refused under a good checksum. No checksum catches all damage.
+- A frame has the layout that report.stet describes.
+- A slot is kept for 3 to 8 cycles, expiries are staggered, and equally good slots are chosen evenly.
 - Clashes break up after a cold start and when two fleets meet, and close boats still hear each other in an overloaded harbor. Those depend on chance, and on the simulated channel.
-- The simulated harbor itself, with up to 4,096 boats.
+- The simulated harbor itself, against a plain version of the channel, and with up to 4,096 boats. It checks at run time that each frame which a radio made can be read, and that `set_fix` names a boat that was launched.

@@ -4,9 +4,9 @@ import ./report { BoatId, Report }
 const here = Position { east: 0, north: 0 }
 const window = 3
 
-fn hear(edit map: SlotMap, slot: Int, boat: Int, east: Int) {
+fn hear(edit map: SlotMap, slot: Int, boat: Int, east: Int, cycles_left: Int = 3) {
   fix = Fix { position: Position { east: i32(east), north: 0 } }
-  map.record(slot, Report { boat: u16(boat), fix, cycles_left: 3, next_in: 1000 }, here)
+  map.record(slot, Report { boat: u16(boat), fix, cycles_left, next_in: 1000 }, here)
 }
 
 // Each place is owned by the boat of the same number. Boat 20 is the farthest, and then boat 21.
@@ -43,6 +43,35 @@ test "an owner is judged by where it was last heard, in any slot" (seed: Int) {
   var map = full_window()
   hear(edit map, 2000, 20, 5)
   expect choice(map, seed) == 21
+}
+
+// Lets a place come around again, and hears a boat in it.
+fn hear_next_cycle(edit map: SlotMap, place: Place, boat: Int, east: Int, cycles_left: Int) {
+  map.begin(slot_at(window, place))
+  hear(edit map, slot_at(window, place), boat, east, cycles_left)
+}
+
+test "a shared slot is free once each of its boats has given it up" (seed: Int) {
+  var map = full_window()
+  hear_next_cycle(edit map, 10, boat: 60, east: 500, cycles_left: 7)
+  hear_next_cycle(edit map, 10, boat: 10, east: 10, cycles_left: 0)
+  hear_next_cycle(edit map, 10, boat: 60, east: 500, cycles_left: 0)
+  expect choice(map, seed) == 10
+}
+
+test "the farthest owner is still known after a nearer boat has shared its slot" (seed: Int) {
+  var map = full_window()
+  hear_next_cycle(edit map, 20, boat: 60, east: 5, cycles_left: 1)
+  expect choice(map, seed) == 21
+  hear_next_cycle(edit map, 20, boat: 60, east: 5, cycles_left: 0)
+  expect choice(map, seed) == 20
+}
+
+test "a near boat's slot isn't taken because another boat in it has sailed off" (seed: Int) {
+  var map = full_window()
+  hear_next_cycle(edit map, 10, boat: 60, east: 50, cycles_left: 7)
+  hear(edit map, 2000, 10, 9000)
+  expect choice(map, seed) == 20
 }
 
 test "the slot that was just vacated isn't chosen again" (seed: Int) {

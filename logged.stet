@@ -74,14 +74,20 @@ spec fn Outlook.justifies(self, at: Int, last: Use?) -> Bool {
   }
 }
 
-// A free slot is better than any other, and a known owner's is better than a nearer or unknown
-// one's.
+// A free slot is better than any other. One that boats have reserved is better than one with only
+// noise, or with a boat that's nearer than all of those. An overcrowded slot can always be passed
+// over.
 spec fn Outlook.prefers(self, rival: Int, taken: Int) -> Bool {
-  match (signals.expected_at(@signals, rival), signals.expected_at(@signals, taken)) {
-    (_, :free) | (:unknown_owner, _) => false
-    (:free, _) | (:owned(_), :unknown_owner) => true
-    (:owned(rival_owner), :owned(owner)) => signals.squared_distance(@signals, rival_owner, @here)
-      > signals.squared_distance(@signals, owner, @here)
+  if signals.is_free(@signals, taken) or signals.is_overcrowded(@signals, rival) { return false }
+  if signals.is_free(@signals, rival) { return true }
+  if not signals.has_owner(@signals, rival) { return false }
+  not signals.has_owner(@signals, taken) or any harmed: BoatId {
+    signals.has_reserved(@signals, harmed, taken) and every spared: BoatId {
+      if signals.has_reserved(@signals, spared, rival) {
+        signals.squared_distance(@signals, harmed, @here)
+          < signals.squared_distance(@signals, spared, @here)
+      }
+    }
   }
 }
 

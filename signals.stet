@@ -6,7 +6,7 @@
 
 import ./channel { slots_per_cycle }
 import ./fix { Position }
-import ./report { BoatId, Report }
+import ./report { BoatId, Report, max_boats }
 import ./slot_map { Occupancy }
 
 // Something that a boat heard while it was at `here`. Noise and damaged frames have no report.
@@ -83,7 +83,7 @@ pub spec fn is_before(log: [Signal], at: Int) -> Bool {
 }
 
 // Whether a boat will transmit at a time, by the last word that was heard from it.
-pub spec fn has_reserved(log: [Signal], boat: BoatId, at: Int) -> Bool {
+pub spec fn has_reserved(log: [Signal], boat: Int, at: Int) -> Bool {
   signal = log.last() else return false
   if signal.report is some(sent) and sent.boat == boat {
     ahead = at - signal.time
@@ -94,12 +94,44 @@ pub spec fn has_reserved(log: [Signal], boat: BoatId, at: Int) -> Bool {
   has_reserved(log[..log.size - 1], boat, at)
 }
 
+pub spec fn has_owner(log: [Signal], at: Int) -> Bool {
+  any boat: BoatId { has_reserved(log, boat, at) }
+}
+
+// Whether something that couldn't be read was heard a cycle before.
+pub spec fn follows_noise(log: [Signal], at: Int) -> Bool {
+  any signal in log {
+    signal.report is none and signal.time + slots_per_cycle == at
+  }
+}
+
+pub spec fn is_free(log: [Signal], at: Int) -> Bool {
+  not has_owner(log, at) and not follows_noise(log, at)
+}
+
 // Whether a signal gives any reason to expect another at a time.
 pub spec fn Signal.foretells(self, at: Int) -> Bool {
   ahead = at - @time
   sent = @report else return ahead == slots_per_cycle
   ahead == sent.next_in
     or (ahead % slots_per_cycle == 0 and ahead / slots_per_cycle <= sent.cycles_left)
+}
+
+// Whether a boat reserved a time while eight others had that slot, which is as many as a map of a
+// fixed size has to tell apart. The number is written out, so that the map's own can't change it.
+pub spec fn is_overcrowded(log: [Signal], at: Int) -> Bool {
+  signal = log.last() else return false
+  earlier = log[..log.size - 1]
+  if signal.report is some(sent) and signal.foretells(at) {
+    next_use = signal.time + 1 + (at - signal.time - 1) % slots_per_cycle
+    if other_owners(earlier, sent.boat, next_use).size >= 8 { return true }
+  }
+
+  is_overcrowded(earlier, at)
+}
+
+pub spec fn other_owners(log: [Signal], boat: BoatId, at: Int) -> [Int] {
+  range_list(0, max_boats).filter(other => other != boat and has_reserved(log, other, at))
 }
 
 // No reservation is overlooked, however many boats share the slot.

@@ -91,34 +91,56 @@ test "noise occupies a slot for one cycle, and doesn't hide a known owner" {
 }
 
 type Few = u8 where it < 3
-type Event = heard(Few, Meters, CyclesLeft) | announced(Few, Meters) | noise | cycle
+
+type Event =
+  | heard(Few, Meters, CyclesLeft)
+  | announced(Few, Meters)
+  | heard_elsewhere(Few, Meters)
+  | noise
+  | cycle
 
 // The plain version keeps every boat's reservation of one slot.
-test "a slot is never thought free while a boat that was heard still holds it" (
+test "a slot belongs to the nearest boat that still holds it, and is free once none does" (
   events: List<Event>,
 ) {
-  var map = SlotMap.new(), uses_by_boat = [0; 3]
+  var map = SlotMap.new(), uses_by_boat = [0; 3], meters_by_boat = [0; 3], had_noise = false
   for event in events {
     match event {
       :heard(boat, east, cycles_left) => {
         map.record(100, report_from(boat, east, cycles_left), here)
         uses_by_boat[boat] = cycles_left
+        meters_by_boat[boat] = east.abs()
       }
       :announced(boat, east) => {
         map.record(0, report_from(boat, east, 0, next_in: 100), here)
         uses_by_boat[boat] = max(uses_by_boat[boat], 1)
+        meters_by_boat[boat] = east.abs()
       }
-      :noise => map.record_noise(100)
+      :heard_elsewhere(boat, east) => {
+        map.record(500, report_from(boat, east, 7), here)
+        meters_by_boat[boat] = east.abs()
+      }
+      :noise => {
+        map.record_noise(100)
+        had_noise = true
+      }
       :cycle => {
         map.begin(100)
         for edit uses in uses_by_boat { uses = max(uses - 1, 0) }
+        had_noise = false
       }
     }
 
     forecast = map.forecast(100)
-    expect uses_by_boat.all(uses => uses <= forecast.size)
+    expect forecast.size == max(uses_by_boat.max() else 0, Int(had_noise))
     for cycle, occupancy in forecast {
-      if occupancy is :owned(boat) { expect cycle < uses_by_boat[boat] }
+      holders = [0, 1, 2].filter(boat => cycle < uses_by_boat[boat])
+      if occupancy is :owned(owner) {
+        expect holders.has(owner)
+        expect holders.all(boat => meters_by_boat[owner] <= meters_by_boat[boat])
+      } else {
+        expect holders.is_empty()
+      }
     }
   }
 }

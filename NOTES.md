@@ -3,7 +3,7 @@
 ## Open questions about the spec
 - **May a boat choose again the slot whose reservation has just expired?** We say no, not in the very next cycle, even if every other slot in the window is occupied. A boat can't hear while it transmits, so it doesn't know that slot to be free, and staying would let a clash last forever. So that one slot is left out of the selection window.
 - **Is a slot free if something was heard in it that couldn't be read?** We say it's occupied for the next cycle, by an unknown owner. Since the spec says "farthest known owner", it's taken only if the window has neither a free slot nor a known owner. If a boat that was heard has also reserved that slot, it counts as that boat's, though the noise may have come from a nearer one.
-- **How far away is a slot that several boats share?** We say as far as the nearest of them, since that's the boat that reuse would harm most. But the map has room for one name in each slot, so it can only compare that owner with a boat that it has just heard. If the owner sails off or leaves, the slot can count as farther than a boat that still shares it, until that boat is next heard to announce it. Is that close enough? Being exact would take a list of boats for each slot.
+- **How far away is a slot that several boats share?** We say as far as the nearest of them, since that's the boat that reuse would harm most.
 
 ## Rules that must always hold
 1. A boat listens for a full cycle before it first transmits.
@@ -20,6 +20,6 @@
 - A boat's first report is the only one that isn't announced, so two boats that join together can clash.
 - A boat that hears another announce a slot that it holds keeps that slot until it expires, since the other may be reusing it on purpose.
 - An owner's distance is from where it was last heard, in any slot.
-- The map names only one owner for each slot, and a boat that's heard to reserve it takes over only if it's nearer, or if that owner's reservation has ended. The others keep it occupied, by an unknown owner, for as long as they first announced, even if they leave early.
+- The map has room for eight boats in each slot. A ninth makes the slot's owner unknown for as long as that boat announced, even if it leaves early.
 - Equally good slots are chosen between at random. The same boat number, seed and inputs always give the same frames.
 - A report that has the radio's own boat number is treated like any other.

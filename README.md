@@ -52,15 +52,15 @@ For a whole fleet, use `Harbor` in `tugs/harborradio/harbor`, which models range
 - A cycle is one minute, of 2,400 slots. A report is 16 bytes with its checksum, laid out as report.stet describes. Boats have to agree on when slots begin, but not on their numbers.
 - A boat reports 3 times a minute under 1 knot, 6 times under 7 knots, and otherwise 12 times. Turning at 30° a minute or more doubles that.
 - Each report's slot is chosen in a window of 50, and kept for a random 3 to 8 cycles. The report says how many of those are left, and how many slots ahead the boat's next report is.
-- A window with no free slot gives up its farthest known owner's. So as a harbor fills, boats lose their distant neighbors first. These are the demo's shares of reports that arrive, where 100 boats use every slot:
+- A window with no free slot gives up its farthest known owner's, and a slot that boats share is as far as the nearest of them. So as a harbor fills, boats lose their distant neighbors first. These are the demo's shares of reports that arrive, where 100 boats use every slot:
 
 | Boats | 0-1 km | 1-3 km | 3-10 km | Farther |
 |-:|-:|-:|-:|-:|
 | 90 | 100.0% | 100.0% | 100.0% | 99.9% |
 | 150 | 99.9% | 97.4% | 60.6% | 37.9% |
-| 300 | 99.8% | 83.2% | 18.9% | 3.3% |
+| 300 | 99.7% | 83.2% | 19.0% | 3.0% |
 
-A radio is about 42 KB. With a report in every slot, it takes about 40 ns a slot (bench/main.stet).
+A radio is about 95 KB. With a report in every slot, it takes about 40 ns a slot (bench/main.stet).
 
 ## What's proved
 
@@ -74,9 +74,8 @@ These hold however the boat moves and whatever it hears. The laws about a radio'
 **Which slot it takes**
 - It keeps a slot that it announced it would keep. When it chooses a new one, it takes an occupied slot only if the window has no free one, and then no known owner there is farther away. The slot that it has just vacated doesn't count as part of the window.
 - That's judged by a log of all that the radio was given to hear (signals.stet), which its map is proved always to match. It includes what came while the boat first listened or was transmitting, and reports with its own number.
-- A slot is never thought free while a boat that was heard still has it reserved, or in the cycle after noise or a damaged frame. One that no report announced, and that had no noise a cycle before, is always thought free. So nothing outlasts its expiry.
-- A slot's known owner really has it reserved, by the last word that was heard from it. Its distance is exact, from where it was last heard to where this boat is now.
-- When a boat is heard to reserve a slot, that slot's known owner is then no farther away than this boat, or than the owner that it had.
+- A slot is thought free just when no boat has it reserved, by the last word that was heard from each, and there was no noise or damaged frame in it a cycle before. So no reservation is overlooked, and none outlasts its expiry.
+- A reserved slot's known owner is the nearest of all the boats that have it reserved. Each distance is exact, from where that boat was last heard to where this one is now.
 
 **How often it reports**
 - The paces and their thresholds are those above. More speed or a harder turn never gives a slower pace, and crossing a threshold at least doubles it.
@@ -89,7 +88,7 @@ These hold however the boat moves and whatever it hears. The laws about a radio'
 
 ### Where the proofs stop
 - They're about one radio and what it's given. A boat that it never heard may be using a slot that it thinks free, and an owner may have moved since it was heard. The caller has to call `next_slot` once in every slot.
-- A slot has one known owner, who is compared only with a boat that's just been heard to reserve it. So it isn't always the nearest of all who share the slot (NOTES.md).
+- If more than eight boats have reserved one slot at once, it may count as occupied by an unknown owner, until the extra boats' announced expiry. So it may be passed over, but it's never wrongly thought free, or farther than it is.
 - A slot is judged when it's chosen, which is in the report before, or for the first report, just before its window opens. What's heard after that doesn't move it.
 - They assume the claims of Stet's own libraries, which supply the checksum and the random numbers. The compiler checks allocation in this package's native build, and not in an importer's.
 

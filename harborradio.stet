@@ -114,7 +114,7 @@ pub fn Radio.hear(edit self, bytes: [u8]) -> Report fails Damaged {
     fail damage
   }
 
-  @map.record(@now, heard, @fix.position)
+  @map.record(@now, heard)
   heard
 }
 

@@ -119,11 +119,11 @@ test "another boat's reservation runs out on time in a slot where this one trans
   contested = (radio.now + next_in) % cycle
   _ = radio.next_slot()
   _ = radio.hear(frame_from(2, 500, next_in - 1))
-  expect radio.map.occupancy(contested) == :owned(2)
+  expect radio.map.occupancy(contested, radio.fix.position) == :owned(2)
 
   // The boat keeps its slot, since the other may be reusing it on purpose.
   _ = radio.run_to_report()
-  expect radio.now == contested and radio.map.occupancy(contested) == :free
+  expect radio.now == contested and radio.map.occupancy(contested, radio.fix.position) == :free
 }
 
 test "a shared slot goes to the boat that's nearest to where this one is now" {
@@ -133,8 +133,8 @@ test "a shared slot goes to the boat that's nearest to where this one is now" {
   radio.set_fix(moored_at(east))
   _ = radio.next_slot()
   for at in each([0, 1], [1, 0]) { _ = radio.hear(frames[at]) }
-  expect radio.map.occupancy(radio.now) == :owned(nearest)
-  expect radio.map.occupancy((radio.now + 100) % cycle) == :owned(nearest)
+  expect radio.map.occupancy(radio.now, radio.fix.position) == :owned(nearest)
+  expect radio.map.occupancy((radio.now + 100) % cycle, radio.fix.position) == :owned(nearest)
 }
 
 test "a report with the radio's own boat number is treated like any other" {
@@ -142,8 +142,8 @@ test "a report with the radio's own boat number is treated like any other" {
   _ = radio.next_slot()
   frame = frame_from(1, 300, 100)
   expect radio.hear(frame) == Report.decode(frame)
-  expect radio.map.occupancy(radio.now) == :owned(1)
-  expect radio.map.occupancy((radio.now + 100) % cycle) == :owned(1)
+  expect radio.map.occupancy(radio.now, radio.fix.position) == :owned(1)
+  expect radio.map.occupancy((radio.now + 100) % cycle, radio.fix.position) == :owned(1)
   expect radio.map.squared_distance(1, radio.fix.position) == 300 * 300
 }
 

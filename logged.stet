@@ -5,8 +5,8 @@ part of harborradio
 // Time starts at the radio's own first slot number, so that the two count slots alike.
 spec data Log { time: Int, signals: List<Signal> = [] } where time >= 0
 
-spec fn Log.after(self, report: Report?, here: Position) -> Log {
-  Log { ..self, signals: @signals + [Signal { time: @time, here, report }] }
+spec fn Log.after(self, report: Report?) -> Log {
+  Log { ..self, signals: @signals + [Signal { time: @time, report }] }
 }
 
 // A real radio, and a log of all that it's given. The log never looks at the radio's map.
@@ -21,22 +21,22 @@ fn LoggedRadio.new(boat: BoatId, fix: Fix, seed: Int) -> LoggedRadio {
 }
 
 fn LoggedRadio.next_slot(edit self) -> Frame? {
+  proof @radio.map.begin_keeps_matching(@log.signals, @log.time)
   @log = proof_only(Log { ..@log, time: @log.time + 1 })
   begin_slot(edit @radio)
 }
 
 fn LoggedRadio.hear(edit self, bytes: [u8]) {
-  @log = proof_only(
-    @log.after(
-      if Report.decode(bytes) returns sent { some(sent) } else { none },
-      @radio.fix.position,
-    )
-  )
+  proof if Report.decode(bytes) returns sent {
+    @radio.map.record_keeps_matching(@log.signals, @log.time, sent)
+  }
+
+  @log = proof_only(@log.after(if Report.decode(bytes) returns sent { some(sent) } else { none }))
   _ = @radio.hear(bytes) catch _ { return }
 }
 
 fn LoggedRadio.hear_noise(edit self) {
-  @log = proof_only(@log.after(none, @radio.fix.position))
+  @log = proof_only(@log.after(none))
   @radio.hear_noise()
 }
 

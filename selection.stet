@@ -46,7 +46,7 @@ pub fn choose(
 
 // A place with a higher rank does less harm to take.
 fn rank(map: SlotMap, window: Window, place: Place, here: Position) -> Int {
-  match map.occupancy(slot_at(window, place)) {
+  match map.occupancy(slot_at(window, place), here) {
     :free => Int.max_value()
     :owned(boat) => map.squared_distance(boat, here)
     :unknown_owner => -1
@@ -61,9 +61,9 @@ pub spec fn is_fair_choice(
   here: Position,
   chosen: Place,
 ) -> Bool {
-  taken = map.occupancy(slot_at(window, chosen))
+  taken = map.occupancy(slot_at(window, chosen), here)
   every place in 0..window_size {
-    place == vacated or match map.occupancy(slot_at(window, place)) {
+    place == vacated or match map.occupancy(slot_at(window, place), here) {
       :free => taken is :free
       :owned(other) => taken is :free
         or (taken is :owned(owner)

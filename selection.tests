@@ -6,7 +6,7 @@ const window = 3
 
 fn hear(edit map: SlotMap, slot: Int, boat: Int, east: Int, cycles_left: Int = 3) {
   fix = Fix { position: Position { east: i32(east), north: 0 } }
-  map.record(slot, Report { boat: u16(boat), fix, cycles_left, next_in: 1000 }, here)
+  map.record(slot, Report { boat: u16(boat), fix, cycles_left, next_in: 1000 })
 }
 
 // Each place is owned by the boat of the same number. Boat 20 is the farthest, and then boat 21.

@@ -7,19 +7,53 @@ part proofs/slot_map
 
 must not panic
 
+import arrays
+
 import ./channel { Slot, slots_per_cycle }
 import ./fix { Position }
 import ./report { BoatId, Report, max_boats, max_cycles_left }
-import ./signals { Booking, Signal }
+import ./signals { Signal }
 
-// What's expected in a slot, the next time that it comes around.
+// What's expected in a slot, the next time that it comes around. Of the boats that share one, the
+// nearest is named, since that's the one that reuse would harm most.
 pub type Occupancy = free | owned(BoatId) | unknown_owner
+
+// How many boats can share a slot and still be told apart. In simulated harbors of up to 2,500
+// boats, no radio heard more than 7 reserve the same one.
+const max_owners = 8
 
 type Uses = u8 where it <= max_cycles_left
 
-// Of the boats that share a slot, only the nearest is kept by name. `other_uses` covers the rest,
-// and signals that couldn't be read.
-type Entry { owner: BoatId = 0, owner_uses: Uses = 0, other_uses: Uses = 0 }
+type Entry {
+  // Each boat has the uses at the same index, and one that has none left is a spare place. No boat
+  // is listed twice, even as a spare.
+  boats: [BoatId; max_owners] = [0, 1, 2, 3, 4, 5, 6, 7],
+  uses: [Uses; max_owners] = [0; max_owners],
+
+  // The longest reservation that there was no place for.
+  unnamed_uses: Uses = 0,
+  had_noise: Bool = false,
+}
+
+fn Entry.count_down(edit self) {
+  @uses = arrays.map(@uses, uses => uses - u8(Int(uses > 0)))
+  @unnamed_uses -= u8(Int(@unnamed_uses > 0))
+  @had_noise = false
+}
+
+fn Entry.release(edit self, boat: BoatId) {
+  if @boats.find(boat) is some(index) { @uses[index] = 0 }
+}
+
+// Records that a boat has the slot for at least this many more uses.
+fn Entry.reserve(edit self, boat: BoatId, uses: Uses) {
+  if (@boats.find(boat) else @uses.find(0)) is some(index) {
+    @boats[index] = boat
+    @uses[index] = max(@uses[index], uses)
+  } else {
+    @unnamed_uses = max(@unnamed_uses, uses)
+  }
+}
 
 pub type SlotMap {
   entries: [Entry; slots_per_cycle],
@@ -35,51 +69,45 @@ pub fn SlotMap.new() -> SlotMap {
   }
 }
 
-pub fn SlotMap.occupancy(self, slot: Slot) -> Occupancy {
+// What a boat at `here` expects in a slot.
+pub fn SlotMap.occupancy(self, slot: Slot, here: Position) -> Occupancy {
   entry = @entries[slot]
-  if entry.owner_uses > 0 {
-    :owned(entry.owner)
-  } else if entry.other_uses > 0 {
-    :unknown_owner
-  } else {
-    :free
+
+  // A boat that there was no place for could be nearer than any of the rest.
+  if entry.unnamed_uses > 0 { return :unknown_owner }
+  if @nearest_owner(entry, here) is some(boat) { return :owned(boat) }
+  if entry.had_noise { :unknown_owner } else { :free }
+}
+
+fn SlotMap.nearest_owner(self, entry: Entry, here: Position) -> BoatId? {
+  var nearest: BoatId? = none
+  for index, boat in entry.boats {
+    if entry.uses[index] == 0 { continue }
+    if nearest is some(other) and @squared_distance(other, here) <= @squared_distance(boat, here) {
+      continue
+    }
+
+    nearest = boat
   }
+
+  nearest
 }
 
 // Counts off one use of a slot, as it begins.
-pub fn SlotMap.begin(edit self, slot: Slot) {
-  edit entry = @entries[slot]
-  entry.owner_uses -= u8(Int(entry.owner_uses > 0))
-  entry.other_uses -= u8(Int(entry.other_uses > 0))
-}
+pub fn SlotMap.begin(edit self, slot: Slot) { @entries[slot].count_down() }
 
-// Records a report that a boat at `here` heard in this slot.
-pub fn SlotMap.record(edit self, slot: Slot, heard: Report, here: Position) {
+// Records a report that was heard in this slot.
+pub fn SlotMap.record(edit self, slot: Slot, heard: Report) {
   @positions[heard.boat] = heard.fix.position
 
   // A boat may give a slot up early, so its latest word replaces what it said before.
-  if @entries[slot].owner == heard.boat { @entries[slot].owner_uses = 0 }
-  if heard.cycles_left > 0 { @reserve(slot, heard.boat, u8(heard.cycles_left), here) }
-  @reserve((slot + heard.next_in) % slots_per_cycle, heard.boat, 1, here)
+  @entries[slot].release(heard.boat)
+  @entries[slot].reserve(heard.boat, u8(heard.cycles_left))
+  @entries[(slot + heard.next_in) % slots_per_cycle].reserve(heard.boat, 1)
 }
 
 // Records a signal that couldn't be read. Whoever sent it is likely to be back in a cycle.
-pub fn SlotMap.record_noise(edit self, slot: Slot) {
-  edit entry = @entries[slot]
-  entry.other_uses = max(entry.other_uses, 1)
-}
-
-// Records that a boat has a slot for at least this many more uses.
-fn SlotMap.reserve(edit self, slot: Slot, boat: BoatId, uses: Uses, here: Position) {
-  entry = @entries[slot]
-  @entries[slot] = if entry.owner == boat or entry.owner_uses == 0 {
-    Entry { ..entry, owner: boat, owner_uses: max(entry.owner_uses, uses) }
-  } else if @squared_distance(boat, here) < @squared_distance(entry.owner, here) {
-    Entry { owner: boat, owner_uses: uses, other_uses: max(entry.other_uses, entry.owner_uses) }
-  } else {
-    Entry { ..entry, other_uses: max(entry.other_uses, uses) }
-  }
-}
+pub fn SlotMap.record_noise(edit self, slot: Slot) { @entries[slot].had_noise = true }
 
 // How far a boat was from `here` when it was last heard, in any slot.
 pub fn SlotMap.squared_distance(self, boat: BoatId, here: Position) -> Int {

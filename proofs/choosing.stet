@@ -57,11 +57,12 @@ proof fn LoggedRadio.choice_is_justified(self, at: Int, vacated: Place?, last: U
 
   claim @outlook().justifies(at, last)
 
+  // The whole window is still to come, so the map's next uses are the ones at these times.
+  @radio.map.shows_what_was_heard(@log.signals, @log.time, at, @radio.fix.position)
   prove every place in 0..window_size {
-    @radio.map.occupancy(slot_at(window, place)) == signals.expected_at(@log.signals, opens + place)
+    place == vacated or not @outlook().prefers(opens + place, at)
   } by {
-    // The whole window is still to come, so the map's next uses are the ones at these times.
-    @radio.map.shows_what_is_expected(@log.signals, @log.time, opens + place)
+    @radio.map.shows_what_was_heard(@log.signals, @log.time, opens + place, @radio.fix.position)
   }
 }
 

@@ -6,35 +6,169 @@ part of slot_map
 pub spec fn SlotMap.matches(self, log: [Signal], time: Int) -> Bool {
   time >= 0
     and every boat: BoatId { @positions[boat] == signals.last_position(log, boat) }
-    and every slot in 0..slots_per_cycle {
-      @entries[slot].matches(signals.booking(log, slot), time, next_time(slot, time))
+    and every slot in 0..slots_per_cycle { @entries[slot].boats.all_distinct(boat => boat) }
+    and every future: Future {
+      if future.at > time {
+        @entries[future.at % slots_per_cycle].matches(log, time, future.at)
+      }
     }
 }
 
-// When a slot next begins.
-spec fn next_time(slot: Int, time: Int) -> Int {
-  now = time % slots_per_cycle
-  if slot > now { time + slot - now } else { time + slot - now + slots_per_cycle }
+// A time to quantify over. An Int would stop at 64 bits, and a log's times don't.
+spec data Future { at: Int }
+
+// An entry names only boats that have reserved a time, and all of them unless it ran out of room.
+spec fn Entry.matches(self, log: [Signal], time: Int, at: Int) -> Bool {
+  every index in 0..max_owners {
+    if lasts(@uses[index], time, at) { signals.has_reserved(log, @boats[index], at) }
+  }
+    and if lasts(@unnamed_uses, time, at) {
+      signals.is_overcrowded(log, at)
+    } else {
+      every boat: BoatId {
+        if signals.has_reserved(log, boat, at) {
+          any index in 0..max_owners { @boats[index] == boat and lasts(@uses[index], time, at) }
+        }
+      }
+    }
+    and signals.follows_noise(log, at) == (@had_noise and lasts(1, time, at))
 }
 
-spec fn Entry.matches(self, booked: Booking, time: Int, next: Int) -> Bool {
-  @owner == booked.owner
-    and lasts_until(@owner_uses, booked.owner_until, time, next)
-    and lasts_until(@other_uses, booked.others_until, time, next)
-}
+// Whether the uses that a slot has left at `time` include the one at `at`.
+spec fn lasts(uses: Int, time: Int, at: Int) -> Bool { at <= time + uses * slots_per_cycle }
 
-spec fn lasts_until(uses: Int, until: Int, time: Int, next: Int) -> Bool {
-  if uses > 0 { until == next + (uses - 1) * slots_per_cycle } else { until <= time }
-}
-
-// A map that matches a log gives the log's answers, for any slot in the coming cycle and any boat.
-pub proof fn SlotMap.shows_what_is_expected(self, log: [Signal], time: Int, at: Int) {
+// A map that matches a log gives the log's answers, for any slot in the coming cycle.
+pub proof fn SlotMap.shows_what_was_heard(self, log: [Signal], time: Int, at: Int, here: Position) {
   require @matches(log, time), time < at <= time + slots_per_cycle
 
-  claim @occupancy(at % slots_per_cycle) == signals.expected_at(log, at)
-  claim every boat: BoatId {
-    every here: Position {
-      @squared_distance(boat, here) == signals.squared_distance(log, boat, here)
-    }
+  claim match @occupancy(at % slots_per_cycle, here) {
+    :free => signals.is_free(log, at)
+    :owned(boat) => signals.is_nearest_owner(log, boat, at, here)
+    :unknown_owner => signals.is_overcrowded(log, at)
+      or (signals.follows_noise(log, at) and not signals.has_owner(log, at))
   }
+
+  claim every boat: BoatId {
+    @squared_distance(boat, here) == signals.squared_distance(log, boat, here)
+  }
+}
+
+// These run the real methods on a copy, so that the lemmas can name the result.
+
+pub spec fn SlotMap.after_begin(self, slot: Slot) -> SlotMap {
+  var map = self
+  map.begin(slot)
+  map
+}
+
+pub spec fn SlotMap.after_record(self, slot: Slot, heard: Report) -> SlotMap {
+  var map = self
+  map.record(slot, heard)
+  map
+}
+
+spec fn Entry.after_report(self, ahead: Int, heard: Report) -> Entry {
+  var entry = self
+  if ahead == 0 {
+    entry.release(heard.boat)
+    entry.reserve(heard.boat, u8(heard.cycles_left))
+  } else if ahead == heard.next_in {
+    entry.reserve(heard.boat, 1)
+  }
+
+  entry
+}
+
+pub proof fn SlotMap.begin_keeps_matching(self, log: [Signal], time: Int) {
+  require @matches(log, time)
+
+  spec after = @after_begin((time + 1) % slots_per_cycle)
+
+  claim after.matches(log, time + 1)
+
+  prove every future: Future {
+    if future.at > time + 1 {
+      after.entries[future.at % slots_per_cycle].matches(log, time + 1, future.at)
+    }
+  } by {
+    spec entry = @entries[future.at % slots_per_cycle]
+    spec later = after.entries[future.at % slots_per_cycle]
+    prove entry.matches(log, time, future.at)
+    prove later.boats == entry.boats
+    prove every index in 0..max_owners {
+      lasts(later.uses[index], time + 1, future.at) == lasts(entry.uses[index], time, future.at)
+    }
+
+    prove lasts(later.unnamed_uses, time + 1, future.at)
+      == lasts(entry.unnamed_uses, time, future.at)
+  }
+}
+
+pub proof fn SlotMap.record_keeps_matching(self, log: [Signal], time: Int, heard: Report) {
+  require @matches(log, time)
+
+  spec after = @after_record(time % slots_per_cycle, heard)
+  spec longer = log + [Signal { time, report: heard }]
+
+  claim after.matches(longer, time)
+
+  prove every future: Future {
+    if future.at > time {
+      after.entries[future.at % slots_per_cycle].matches(longer, time, future.at)
+    }
+  } by {
+    spec entry = @entries[future.at % slots_per_cycle]
+    spec next_use = Future { at: time + 1 + (future.at - time - 1) % slots_per_cycle }
+    prove next_use.at % slots_per_cycle == future.at % slots_per_cycle
+    prove entry.matches(log, time, next_use.at)
+    entry.report_keeps_matching(log, time, future.at, heard)
+    prove after.entries[future.at % slots_per_cycle]
+      == entry.after_report((future.at - time) % slots_per_cycle, heard)
+  }
+}
+
+proof fn Entry.report_keeps_matching(self, log: [Signal], time: Int, at: Int, heard: Report) {
+  spec next_use = time + 1 + (at - time - 1) % slots_per_cycle
+  spec ahead = (at - time) % slots_per_cycle
+  spec signal = Signal { time, report: heard }
+  spec longer = log + [signal]
+  spec after = @after_report(ahead, heard)
+
+  require 0 <= time < at, @boats.all_distinct(boat => boat)
+  require @matches(log, time, at), @matches(log, time, next_use)
+
+  claim after.matches(longer, time, at)
+
+  if not @boats.has(heard.boat) and not @uses.has(0) {
+    @is_full_of_other_owners(log, time, next_use, heard.boat)
+  }
+
+  prove longer[..longer.size - 1] == log
+  prove every boat: BoatId {
+    signals.has_reserved(longer, boat, at)
+      == if boat != heard.boat {
+        signals.has_reserved(log, boat, at)
+      } else if ahead == 0 {
+        lasts(heard.cycles_left, time, at)
+      } else {
+        (ahead == heard.next_in and lasts(1, time, at)) or signals.has_reserved(log, boat, at)
+      }
+  }
+
+  prove signals.follows_noise(longer, at) == signals.follows_noise(log, at)
+  prove if lasts(after.unnamed_uses, time, at) { signals.is_overcrowded(longer, at) }
+}
+
+proof fn Entry.is_full_of_other_owners(self, log: [Signal], time: Int, at: Int, boat: BoatId) {
+  require @matches(log, time, at), time < at <= time + slots_per_cycle
+  require @boats.all_distinct(owner => owner), not @boats.has(boat), not @uses.has(0)
+
+  claim signals.other_owners(log, boat, at).size >= max_owners
+
+  prove every owner in @boats { signals.other_owners(log, boat, at).has(owner) } by {
+    prove range_list(0, max_boats)[owner] == owner
+    prove signals.has_reserved(log, owner, at)
+  }
+
+  pigeonhole(@boats[..], owner => Int(owner), signals.other_owners(log, boat, at))
 }

@@ -67,6 +67,7 @@ pub spec fn SlotMap.after_record(self, slot: Slot, heard: Report) -> SlotMap {
   map
 }
 
+// What `record` does to the entry that's `ahead` slots after the one that the report was heard in.
 spec fn Entry.after_report(self, ahead: Int, heard: Report) -> Entry {
   var entry = self
   if ahead == 0 {
@@ -93,8 +94,6 @@ pub proof fn SlotMap.begin_keeps_matching(self, log: [Signal], time: Int) {
   } by {
     spec entry = @entries[future.at % slots_per_cycle]
     spec later = after.entries[future.at % slots_per_cycle]
-    prove entry.matches(log, time, future.at)
-    prove later.boats == entry.boats
     prove every index in 0..max_owners {
       lasts(later.uses[index], time + 1, future.at) == lasts(entry.uses[index], time, future.at)
     }
@@ -118,47 +117,25 @@ pub proof fn SlotMap.record_keeps_matching(self, log: [Signal], time: Int, heard
     }
   } by {
     spec entry = @entries[future.at % slots_per_cycle]
-    spec next_use = Future { at: time + 1 + (future.at - time - 1) % slots_per_cycle }
-    prove next_use.at % slots_per_cycle == future.at % slots_per_cycle
-    prove entry.matches(log, time, next_use.at)
     entry.report_keeps_matching(log, time, future.at, heard)
-    prove after.entries[future.at % slots_per_cycle]
-      == entry.after_report((future.at - time) % slots_per_cycle, heard)
   }
 }
 
 proof fn Entry.report_keeps_matching(self, log: [Signal], time: Int, at: Int, heard: Report) {
   spec next_use = time + 1 + (at - time - 1) % slots_per_cycle
-  spec ahead = (at - time) % slots_per_cycle
-  spec signal = Signal { time, report: heard }
-  spec longer = log + [signal]
-  spec after = @after_report(ahead, heard)
+  spec after = @after_report((at - time) % slots_per_cycle, heard)
 
   require 0 <= time < at, @boats.all_distinct(boat => boat)
   require @matches(log, time, at), @matches(log, time, next_use)
 
-  claim after.matches(longer, time, at)
+  claim after.matches(log + [Signal { time, report: heard }], time, at)
 
   if not @boats.has(heard.boat) and not @uses.has(0) {
     @is_full_of_other_owners(log, time, next_use, heard.boat)
   }
-
-  prove longer[..longer.size - 1] == log
-  prove every boat: BoatId {
-    signals.has_reserved(longer, boat, at)
-      == if boat != heard.boat {
-        signals.has_reserved(log, boat, at)
-      } else if ahead == 0 {
-        lasts(heard.cycles_left, time, at)
-      } else {
-        (ahead == heard.next_in and lasts(1, time, at)) or signals.has_reserved(log, boat, at)
-      }
-  }
-
-  prove signals.follows_noise(longer, at) == signals.follows_noise(log, at)
-  prove if lasts(after.unnamed_uses, time, at) { signals.is_overcrowded(longer, at) }
 }
 
+// An entry only runs out of room when the slot really is overcrowded.
 proof fn Entry.is_full_of_other_owners(self, log: [Signal], time: Int, at: Int, boat: BoatId) {
   require @matches(log, time, at), time < at <= time + slots_per_cycle
   require @boats.all_distinct(owner => owner), not @boats.has(boat), not @uses.has(0)
@@ -167,7 +144,6 @@ proof fn Entry.is_full_of_other_owners(self, log: [Signal], time: Int, at: Int, 
 
   prove every owner in @boats { signals.other_owners(log, boat, at).has(owner) } by {
     prove range_list(0, max_boats)[owner] == owner
-    prove signals.has_reserved(log, owner, at)
   }
 
   pigeonhole(@boats[..], owner => Int(owner), signals.other_owners(log, boat, at))

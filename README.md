@@ -41,7 +41,7 @@ fn pass_on(frame: [u8], edit radio: Radio) {
 | `hear(bytes)` | Takes in a frame and returns its report, or fails if it's damaged. |
 | `hear_noise()` | Records a signal that gave no frame. |
 
-The radio tells time by counting calls, so never skip one. For a slot that you missed, call `next_slot`, drop any frame, and call `hear_noise`.
+The radio tells time by counting calls, so never skip one. For a slot that you missed, call `next_slot`, drop any frame, and call `hear_noise`. A missed slot still counts toward the first cycle of listening, so create the radio once your receiver is working.
 
 For a whole fleet, use `Harbor` in `tugs/harborradio/harbor`, which models range and collisions. demo/main.stet uses it to follow one tug through a job, and then to crowd the harbor:
 
@@ -72,7 +72,7 @@ These hold however the boat moves and whatever it hears. The laws about a radio'
 - Each report has the boat's number and latest fix, and the next one comes exactly in the slot that it announces.
 
 **Which slot it takes**
-- It keeps a slot that it announced it would keep. When it chooses a new one, it takes an occupied slot only if the window has no free one, and then no known owner there is farther away. The slot that it has just vacated doesn't count as part of the window.
+- After announcing cycles left in a slot, it keeps that slot for the next cycle, though it may then give it up early. When it chooses a new one, it takes an occupied slot only if the window has no free one, and then no known owner there is farther away. The slot that it has just vacated doesn't count as part of the window.
 - That's judged by a log of all that the radio was given to hear (signals.stet), which its map is proved always to match. It includes what came while the boat first listened or was transmitting, and reports with its own number.
 - A slot is thought free just when no boat has it reserved, by the last word that was heard from each, and there was no noise or damaged frame in it a cycle before. So no reservation is overlooked, and none outlasts its expiry.
 - A reserved slot's known owner is the nearest of all the boats that have it reserved. Each distance is exact, from where that boat was last heard to where this one is now.

@@ -7,8 +7,6 @@ part proofs/slot_map
 
 must not panic
 
-import arrays
-
 import ./channel { Slot, slots_per_cycle }
 import ./fix { Position }
 import ./report { BoatId, Report, max_boats, max_cycles_left }
@@ -36,7 +34,11 @@ type Entry {
 }
 
 fn Entry.count_down(edit self) {
-  @uses = arrays.map(@uses, uses => uses - u8(Int(uses > 0)))
+  claim every index in 0..max_owners { @uses[index] == max(old @uses[index] - 1, 0) }
+  claim @unnamed_uses == max(old @unnamed_uses - 1, 0)
+  claim @boats == old @boats and not @had_noise
+
+  for edit uses in @uses { uses -= u8(Int(uses > 0)) }
   @unnamed_uses -= u8(Int(@unnamed_uses > 0))
   @had_noise = false
 }

@@ -107,7 +107,7 @@ fn chooses_by_what_it_heard(
   spec var last: Use? = none
   spec var is_justified = true
   for inputs in slots {
-    invariant is_justified
+    invariant is_justified  // Every report so far was in a justified slot.
     invariant has_joined or (logged.radio.is_joining() and last is none)
     invariant if logged.radio.due is some(due) {
       at = logged.log.time + logged.radio.slots_until(due)

@@ -94,6 +94,8 @@ pub proof fn SlotMap.begin_keeps_matching(self, log: [Signal], time: Int) {
   } by {
     spec entry = @entries[future.at % slots_per_cycle]
     spec later = after.entries[future.at % slots_per_cycle]
+
+    // Counting down doesn't change when a reservation ends.
     prove every index in 0..max_owners {
       lasts(later.uses[index], time + 1, future.at) == lasts(entry.uses[index], time, future.at)
     }

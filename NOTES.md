@@ -1,10 +1,7 @@
 # Notes
 
 ## Open questions about the spec
-- **May a boat choose again the slot whose reservation has just expired?** We say no, not in the very next cycle, even if every other slot in the window is occupied. A boat can't hear while it transmits, so it doesn't know that slot to be free, and staying would let a clash last forever. So that one slot is left out of the selection window. In crowded simulated harbors, about a third of the times that a boat takes an occupied slot, it knows of nobody else in the one that it has just left. Letting it stay would spare those owners, but would renew a reservation that it said was over.
-- **Is a slot free if something was heard in it that couldn't be read?** We say it's occupied for the next cycle, by an unknown owner. Since the spec says "farthest known owner", it's taken only if the window has neither a free slot nor a known owner. If a boat that was heard has also reserved that slot, it counts as that boat's, though the noise may have come from a nearer one. In crowded simulated harbors, 8% of such slots that were taken had a boat at under half the known owner's distance, against 7% of those without noise. They could be taken last instead, but then a nearer known owner would lose its slot.
-- **How far away is a slot that several boats share?** We say as far as the nearest of them, since that's the boat that reuse would harm most.
-- **Do missed slots count toward the first cycle of listening?** We say yes, since the caller reports them as noise. The boat avoids those slots if it can, but one whose receiver was off for the whole cycle still joins, having heard nothing. Making it wait would take a separate call for a missed slot.
+None.
 
 ## Rules that must always hold
 1. A boat listens for a full cycle before it first transmits.
@@ -13,9 +10,18 @@
 4. A boat never falls silent or surprises the others: each report says exactly when its next one comes.
 5. Speeding up or turning never makes a boat report less often.
 6. Every report fits one slot, and is read just as it was sent. A damaged one is refused.
-7. A radio's memory is fixed in size, and nothing that it hears can crash it.
+7. A radio's memory is fixed in size, and nothing that it hears can crash it. Asking about contacts allocates nothing, and the work in a slot doesn't grow with their number.
+8. A contact never looks fresher than it is. Its fix, age and standing follow from the last good report heard from that boat, however long the radio runs.
+9. No contact that calls for a warning goes uncounted, or is left out of a list in favor of a later one.
+10. The lookout changes nothing that a boat sends: the same number, seed and inputs give the frames that they did without it.
 
 ## Other rules that a user would notice
+
+### Slots
+- A boat may not choose again, in the very next cycle, the slot whose reservation has just expired, even if every other slot in the window is occupied. It can't hear while it transmits, so staying could let a clash last forever.
+- A slot in which something unreadable was heard is occupied for the next cycle, by an unknown owner. It's taken only if the window has neither a free slot nor a known owner. If a boat that was heard has also reserved it, it counts as that boat's.
+- A slot that several boats share is as far away as the nearest of them.
+- Missed slots count toward the first cycle of listening, so a boat whose receiver was off for all of it still joins.
 - A change of pace starts with the boat's next report, since that one's slot is already announced. For a moored boat, that's up to 21 seconds away.
 - A boat that slows down uses each extra slot once more, to announce that it's giving it up. So a reservation may end before its announced expiry.
 - A boat's first report is the only one that isn't announced, so two boats that join together can clash.
@@ -23,4 +29,15 @@
 - An owner's distance is from where it was last heard, in any slot.
 - The map has room for eight boats in each slot. A ninth makes the slot's owner unknown for as long as that boat announced, even if it leaves early.
 - Equally good slots are chosen between at random. The same boat number, seed and inputs always give the same frames.
-- A report that has the radio's own boat number is treated like any other.
+- A report that has the radio's own boat number reserves slots like any other, but never makes a contact.
+
+### The lookout
+- Every other boat whose report is read becomes a contact, even during the first cycle, and there's room for all 4,095. Each report replaces that boat's last. Noise and damaged frames never make or refresh one.
+- A contact's age is 0 in the slot where it was heard. It's current up to and including the slot that it announced, and then overdue, whatever the reason. It's lost from age 2,400, and dropped at 12,000.
+- Dropping a contact doesn't end its reservations.
+- A contact, even a lost one, is estimated to have gone straight along its course at its speed for its age, whatever its rate of turn. That may be beyond the area that a report can name.
+- Our own latest fix is where we are now, however long ago it was set.
+- A contact is closing if its distance is shrinking now, so one that's exactly at its nearest isn't. If it isn't closing, its least distance is the present one, at 0 seconds.
+- A warning is a contact that's closing, and is or will be within a distance within a time, whatever its standing. There's none when both boats are under 1 knot.
+- Answers are rounded to the nearest meter and second, and a warning's limits are compared with those. So a boat that just misses the distance, by under half a meter, is warned of for when it's nearest.
+- Contacts are listed nearest first and warnings soonest first, by the whole numbers shown and then by lower boat number. The caller's room gets as many from the front as fit, any of it that's left over is emptied, and the count is of them all.

@@ -1,3 +1,5 @@
+import crc
+
 import ./fix { Meters }
 
 const cycle = 2400
@@ -205,4 +207,33 @@ test "a boat keeps its promises however it moves, and whatever it hears" (
 
   expect_promises_kept(log)
   expect log.all(sent => 50 < sent.report.next_in < 850)
+}
+
+// A checksum of all that a boat sends in 20 cycles, and when, as it moves about in heavy traffic.
+fn checksum_of_a_busy_run(seed: Int) -> u32 {
+  var radio = Radio.new(1, moving(90, 60), seed), rng = random.new(seed), on_air = List<u8>()
+  log = run(edit radio, 20 * cycle, (edit radio_now, time, _) => {
+    if time % 1000 == 0 {
+      radio_now.set_fix(Fix { ..moored_at(i32(rng.below(9000))), speed: rng.below(100) })
+    }
+
+    match rng.below(20) {
+      0 => radio_now.hear_noise()
+      1 => expect radio_now.hear("static") fails :wrong_size
+      // Each boat is heard seldom, so that some hold slots for minutes after their last report.
+      else => _ = radio_now.hear(frame_from(rng.below(4096), rng.below(9000), rng.between(1, 1023)))
+    }
+  })
+
+  for sent in log {
+    on_air.put_le32(u32(sent.time))
+    on_air.extend(sent.report.encode()[..12])
+  }
+
+  crc.crc32c(0, on_air)
+}
+
+// These were recorded before radios kept a lookout.
+test "the same number, seed and inputs give the frames that they always have" {
+  expect [1, 2, 3].map(seed => checksum_of_a_busy_run(seed)) == [1858147618, 3886176216, 3437859935]
 }

@@ -16,18 +16,24 @@ import ./channel {
 }
 import ./fix
 import ./leases { Lease, Leases }
+import ./lookout
 import ./pace { Pace, promised_rate }
 import ./report
 import ./selection { is_fair_choice }
+import ./sightings { Sightings }
 import ./signals { Signal }
 import ./slot_map { SlotMap }
 
+pub type Age = sightings.Age
+
 pub type BoatId = report.BoatId
+pub type Contact = lookout.Contact
 pub type Damaged = report.Damaged
 pub type Fix = fix.Fix
 pub type Frame = report.Frame
 pub type Position = fix.Position
 pub type Report = report.Report
+pub type Standing = lookout.Standing
 
 type ListeningTime = Int where 0 <= it <= slots_per_cycle
 
@@ -35,6 +41,7 @@ pub type Radio {
   pub readonly boat: BoatId,
   pub readonly fix: Fix,
   map: SlotMap,
+  sightings: Sightings,
   rng: Rng,
   now: Slot,
   slots_to_listen: ListeningTime = slots_per_cycle,
@@ -56,7 +63,15 @@ pub fn Radio.new(boat: BoatId, fix: Fix, seed: Int) -> Radio {
 
   // Counting from a random slot spreads out the windows of boats that are switched on together.
   now = rng.below(slots_per_cycle)
-  Radio { boat, fix, map: SlotMap.new(), rng, now, leases: Leases.new() }
+  Radio {
+    boat,
+    fix,
+    map: SlotMap.new(),
+    sightings: Sightings.new(),
+    rng,
+    now,
+    leases: Leases.new(),
+  }
 }
 
 // Sets what the boat reports from now on. A change of pace starts with the next report, whose slot
@@ -95,6 +110,7 @@ pub fn Radio.next_slot(edit self) -> Frame? {
 
   @now = if @now + 1 < slots_per_cycle { @now + 1 } else { 0 }
   @map.begin(@now)
+  @sightings.begin_slot()
   if @due == @now { return @next_report().encode() }
   if @due is none { @wait_to_join() }
   none
@@ -115,6 +131,7 @@ pub fn Radio.hear(edit self, bytes: [u8]) -> Report fails Damaged {
   }
 
   @map.record(@now, heard)
+  if heard.boat != @boat { @sightings.record(heard) }
   heard
 }
 
@@ -123,6 +140,14 @@ pub fn Radio.hear_noise(edit self) {
   claim never allocates
 
   @map.record_noise(@now)
+}
+
+// Returns none for this boat, and for one that hasn't been heard in the last 12,000 slots.
+pub fn Radio.contact(self, boat: BoatId) -> Contact? {
+  claim never allocates
+  claim terminates
+
+  lookout.contact(@sightings, boat)
 }
 
 // Nothing announces the first report, so its slot is chosen as late as possible, just before its

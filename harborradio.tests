@@ -139,7 +139,7 @@ test "a shared slot goes to the boat that's nearest to where this one is now" {
   expect radio.map.occupancy((radio.now + 100) % cycle, radio.fix.position) == :owned(nearest)
 }
 
-test "a report with the radio's own boat number is treated like any other" {
+test "a report with the radio's own boat number reserves slots like any other, but is no contact" {
   var radio = Radio.new(1, moored_at(0), 1)
   _ = radio.next_slot()
   frame = frame_from(1, 300, 100)
@@ -147,6 +147,7 @@ test "a report with the radio's own boat number is treated like any other" {
   expect radio.map.occupancy(radio.now, radio.fix.position) == :owned(1)
   expect radio.map.occupancy((radio.now + 100) % cycle, radio.fix.position) == :owned(1)
   expect radio.map.squared_distance(1, radio.fix.position) == 300 * 300
+  expect radio.contact(1) is none
 }
 
 fn moving(speed: Int, turn_rate: Int = 0) -> Fix { Fix { ..moored_at(0), speed, turn_rate } }
@@ -236,4 +237,19 @@ fn checksum_of_a_busy_run(seed: Int) -> u32 {
 // These were recorded before radios kept a lookout.
 test "the same number, seed and inputs give the frames that they always have" {
   expect [1, 2, 3].map(seed => checksum_of_a_busy_run(seed)) == [1858147618, 3886176216, 3437859935]
+}
+
+test "dropping a contact doesn't end its reservations" {
+  var radio = Radio.new(1, moored_at(0), 1)
+  _ = radio.next_slot()
+  _ = radio.hear(frame_from(7, 700, 200, cycles_left: 7))
+  slot = radio.now
+  for cycles in 1..=8 {
+    for _ in 1..cycle { _ = radio.next_slot() }
+    expected: slot_map.Occupancy = if cycles <= 7 { :owned(7) } else { :free }
+    expect radio.map.occupancy(slot, radio.fix.position) == expected
+    expect radio.map.squared_distance(7, radio.fix.position) == 700 * 700
+    _ = radio.next_slot()
+    expect (radio.contact(7) is none) == (cycles >= 5)
+  }
 }

@@ -1,0 +1,141 @@
+// These ask a whole radio, as a caller would. It's boat 1.
+
+import random
+
+import ./fix { Position }
+import ./harborradio { Radio }
+import ./report { Report }
+
+// The speed is in tenths of a knot.
+fn at(east: Int, north: Int, speed: Int = 0, course: Int = 0) -> Fix {
+  Fix { position: Position { east: i32(east), north: i32(north) }, speed, course }
+}
+
+fn switch_on(fix: Fix = at(0, 0)) -> Radio {
+  var radio = Radio.new(1, fix, 7)
+  wait(edit radio, 1)
+  radio
+}
+
+fn wait(edit radio: Radio, slots: Int) {
+  for _ in 0..slots { _ = radio.next_slot() }
+}
+
+fn frame_from(boat: Int, fix: Fix, next_in: Int = 200) -> report.Frame {
+  Report { boat: u16(boat), fix, cycles_left: 7, next_in }.encode()
+}
+
+fn hear(edit radio: Radio, boat: Int, fix: Fix) { _ = radio.hear(frame_from(boat, fix)) }
+
+fn hear_damaged(edit radio: Radio, boat: Int, fix: Fix) {
+  var frame = frame_from(boat, fix)
+  frame[0] ^= 1
+  expect radio.hear(frame) fails :bad_checksum
+}
+
+fn freshness(radio: Radio, boat: BoatId) -> (Fix, Int, Standing)? {
+  found = try radio.contact(boat)
+  (found.fix, found.age, found.standing)
+}
+
+test "a contact is current, then overdue, then lost, until a good report refreshes it" {
+  (age, standing) = each(
+    (0, Standing.current),
+    (200, Standing.current),
+    (201, Standing.overdue),
+    (2399, Standing.overdue),
+    (2400, Standing.lost),
+    (11_999, Standing.lost),
+  )
+
+  var radio = switch_on()
+  hear(edit radio, 7, at(10, 20))
+  wait(edit radio, min(age, 200))
+  match each(0..3) {
+    0 => {}
+    1 => radio.hear_noise()
+    else => hear_damaged(edit radio, 7, at(30, 40))
+  }
+
+  wait(edit radio, max(age - 200, 0))
+  expect freshness(radio, 7) == (at(10, 20), age, standing)
+  hear(edit radio, 7, at(50, 60))
+  expect freshness(radio, 7) == (at(50, 60), 0, Standing.current)
+}
+
+test "a dropped contact is gone in every slot of the next day, until it's heard again" {
+  var radio = switch_on()
+  hear(edit radio, 7, at(10, 20))
+  wait(edit radio, 11_999)
+  for _ in 0..=each(0, 24 * 60 * 2400) {
+    wait(edit radio, 1)
+    expect radio.contact(7) is none
+  }
+
+  hear(edit radio, 7, at(50, 60))
+  expect freshness(radio, 7) == (at(50, 60), 0, Standing.current)
+}
+
+test "noise and damaged frames make no contact" {
+  var radio = switch_on()
+  radio.hear_noise()
+  hear_damaged(edit radio, 7, at(30, 40))
+  expect every boat in 0..4096 { radio.contact(u16(boat)) is none }
+}
+
+test "a contact has the whole fix, even if it's heard before the first slot" (sent: Report) {
+  var radio = Radio.new(sent.boat ^ 1, at(0, 0), 7)
+  _ = radio.hear(sent.encode())
+  wait(edit radio, sent.next_in)
+  expect freshness(radio, sent.boat) == (sent.fix, sent.next_in, Standing.current)
+  wait(edit radio, 1)
+  expect freshness(radio, sent.boat) == (sent.fix, sent.next_in + 1, Standing.overdue)
+}
+
+test "a contact is overdue even if we were transmitting in the slot that it announced" {
+  var radio = switch_on()
+  loop {
+    frame = radio.next_slot() else continue
+    next_in = Report.decode(frame).next_in
+    wait(edit radio, next_in - 200)
+    break
+  }
+
+  hear(edit radio, 7, at(10, 20))
+  wait(edit radio, 199)
+  expect radio.next_slot() is not none
+  wait(edit radio, 1)
+  expect freshness(radio, 7) == (at(10, 20), 201, Standing.overdue)
+}
+
+data LastHeard { time: Int, fix: Fix, next_in: Int }
+
+test "contacts agree with a plain record of each boat's last report, over half an hour" {
+  var rng = random.new(each(0..3)), radio = Radio.new(1, at(0, 0), 7), last = Map<Int, LastHeard>()
+  boats = [0, 1, 4095, rng.below(4096), rng.below(4096)]
+  for time in 0..30 * 2400 {
+    wait(edit radio, 1)
+    for boat in boats {
+      if rng.below(12_000) == 0 {
+        heard = LastHeard { time, fix: at(time, boat), next_in: rng.between(1, 1023) }
+        _ = radio.hear(frame_from(boat, heard.fix, heard.next_in))
+        last[boat] = heard
+      }
+
+      if boat != 1 and last.get(boat) is some(heard) and time - heard.time < 12_000 {
+        age = time - heard.time
+        standing: Standing = if age <= heard.next_in {
+          :current
+        } else if age < 2400 {
+          :overdue
+        } else {
+          :lost
+        }
+
+        expect freshness(radio, u16(boat)) == (heard.fix, age, standing)
+      } else {
+        expect radio.contact(u16(boat)) is none
+      }
+    }
+  }
+}

@@ -1,0 +1,78 @@
+// The last report that was heard from each boat, and how long ago.
+//
+// Ages are read from a clock that wraps around, so it can't overflow. Each slot checks one boat in
+// turn, and clears its report if that's too old, well before the clock could make it look new.
+
+must not panic
+
+import cost
+
+import ./fix { Fix, Position }
+import ./report { BoatId, Report, SlotsAhead, max_boats }
+
+pub const dropped_age = 12_000
+
+// In slots.
+pub type Age = Int where 0 <= it < dropped_age
+
+pub data Sighting { fix: Fix, next_in: SlotsAhead, age: Age }
+
+const clock_period = 4 * max_boats
+
+// A report that's too old is cleared within one round of the boats.
+claim dropped_age + max_boats <= clock_period
+
+type Time = u16 where it < clock_period
+
+// A radio has one of these for every boat number, so its fields are narrower than a Report's.
+type Entry {
+  position: Position,
+  speed: u16 where it < 512,
+  course: u16 where it < 360,
+  turn_rate: i16 where -1024 <= it < 1024,
+  next_in: u16 where 1 <= it < 1024,
+  heard_at: Time,
+}
+
+pub type Sightings { entries: [Entry?; max_boats], now: Time = 0 }
+
+pub fn Sightings.new() -> Sightings { Sightings { entries: [none; max_boats] } }
+
+pub fn Sightings.begin_slot(edit self) {
+  claim cost.steps() <= 4
+
+  @now = (@now + 1) % clock_period
+  boat = @now % max_boats
+  if @entries[boat] is some(entry) and @age_of(entry) is none { @entries[boat] = none }
+}
+
+// Records a report that was heard in this slot, in place of that boat's last.
+pub fn Sightings.record(edit self, heard: Report) {
+  claim cost.steps() <= 4
+
+  @entries[heard.boat] = Entry {
+    position: heard.fix.position,
+    speed: u16(heard.fix.speed),
+    course: u16(heard.fix.course),
+    turn_rate: i16(heard.fix.turn_rate),
+    next_in: u16(heard.next_in),
+    heard_at: @now,
+  }
+}
+
+// Returns none if the boat was never heard, or has been dropped.
+pub fn Sightings.get(self, boat: BoatId) -> Sighting? {
+  entry = try @entries[boat]
+  fix = Fix {
+    position: entry.position,
+    speed: entry.speed,
+    course: entry.course,
+    turn_rate: entry.turn_rate,
+  }
+
+  Sighting { fix, next_in: entry.next_in, age: try @age_of(entry) }
+}
+
+fn Sightings.age_of(self, entry: Entry) -> Age? {
+  Age.of((Int(@now) - entry.heard_at).floor_mod(clock_period))
+}

@@ -11,6 +11,7 @@ must not panic
 
 import random { Rng }
 
+import ./approach
 import ./channel {
   Place, Slot, Window, slot_at, slots_per_cycle, window_size, window_spacing, windows_per_cycle,
 }
@@ -24,11 +25,14 @@ import ./sightings { Sightings }
 import ./signals { Signal }
 import ./slot_map { SlotMap }
 
+pub type Whole = approach.Whole
+
 pub type Age = sightings.Age
 
 pub type BoatId = report.BoatId
 pub type Contact = lookout.Contact
 pub type Damaged = report.Damaged
+pub type Estimate = approach.Estimate
 pub type Fix = fix.Fix
 pub type Frame = report.Frame
 pub type Position = fix.Position
@@ -147,7 +151,7 @@ pub fn Radio.contact(self, boat: BoatId) -> Contact? {
   claim never allocates
   claim terminates
 
-  lookout.contact(@sightings, boat)
+  lookout.contact(@sightings, @fix, boat)
 }
 
 // Nothing announces the first report, so its slot is chosen as late as possible, just before its

@@ -1,7 +1,9 @@
-// What a boat makes of the others that it has heard: how fresh each one's report is.
+// What a boat makes of the others that it has heard: how fresh each one's report is, and how near
+// it will come.
 
 must not panic
 
+import ./approach { Approach, Estimate, Whole }
 import ./fix { Fix }
 import ./report { BoatId }
 import ./sightings { Age, Sighting, Sightings }
@@ -19,6 +21,13 @@ pub data Contact {
   fix: Fix,
   age: Age,
   standing: Standing,
+
+  // The rest suppose that both boats hold their course and speed. Distances are in meters.
+  estimate: Estimate,
+  distance: Whole,
+  is_closing: Bool,
+  least_distance: Whole,
+  seconds_to_least: Whole,
 }
 
 fn standing_of(sighting: Sighting) -> Standing {
@@ -26,7 +35,18 @@ fn standing_of(sighting: Sighting) -> Standing {
   if sighting.age > sighting.next_in { :overdue } else { :current }
 }
 
-pub fn contact(heard: Sightings, boat: BoatId) -> Contact? {
+pub fn contact(heard: Sightings, ours: Fix, boat: BoatId) -> Contact? {
   sighting = try heard.get(boat)
-  Contact { boat, fix: sighting.fix, age: sighting.age, standing: standing_of(sighting) }
+  approach = Approach.of(ours, sighting.fix, sighting.age)
+  Contact {
+    boat,
+    fix: sighting.fix,
+    age: sighting.age,
+    standing: standing_of(sighting),
+    estimate: approach.estimate,
+    distance: approach.distance,
+    is_closing: approach.is_closing,
+    least_distance: approach.least_distance,
+    seconds_to_least: approach.seconds_to_least,
+  }
 }

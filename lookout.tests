@@ -139,3 +139,50 @@ test "contacts agree with a plain record of each boat's last report, over half a
     }
   }
 }
+
+// The distance now, the least distance and the seconds until then.
+fn distances(radio: Radio, boat: BoatId) -> (Int, Int, Int)? {
+  found = try radio.contact(boat)
+  (found.distance, found.least_distance, found.seconds_to_least)
+}
+
+test "a contact is carried straight along its course, even once it's lost" {
+  var radio = switch_on()
+  hear(edit radio, 7, Fix { ..at(1000, 0, 100, 270), turn_rate: 60 })
+  wait(edit radio, 400)
+  expect radio.contact(7)?.estimate == Estimate { east: 949, north: 0 }
+  expect distances(radio, 7) == (949, 0, 184) and radio.contact(7)?.is_closing == true
+
+  wait(edit radio, 3600)
+  expect radio.contact(7)?.standing == Standing.lost
+  expect radio.contact(7)?.estimate == Estimate { east: 486, north: 0 }
+}
+
+test "a boat that's drawing away is at its nearest now" {
+  var radio = switch_on()
+  hear(edit radio, 7, Fix { ..at(1000, 0, 100, 90), turn_rate: 60 })
+  wait(edit radio, 400)
+  expect distances(radio, 7) == (1051, 1051, 0) and radio.contact(7)?.is_closing == false
+}
+
+test "a change in our own speed counts in the same slot" {
+  var radio = switch_on(at(0, 0, 100, 0))
+  hear(edit radio, 8, at(1000, 1100, 100, 270))
+  expect distances(radio, 8) == (1487, 71, 204)
+
+  radio.set_fix(at(0, 0))
+  expect distances(radio, 8) == (1487, 1100, 194)
+}
+
+test "a boat that's keeping station beside us isn't closing" {
+  var radio = switch_on(at(0, 0, 50, 45))
+  hear(edit radio, 5, at(20, 0, 50, 45))
+  expect distances(radio, 5) == (20, 20, 0) and radio.contact(5)?.is_closing == false
+}
+
+test "an estimate may lie beyond the area that a report can name" {
+  var radio = switch_on()
+  hear(edit radio, 7, at(1_048_575, 0, 511, 90))
+  wait(edit radio, 11_999)
+  expect radio.contact(7)?.estimate == Estimate { east: 1_056_461, north: 0 }
+}

@@ -1,0 +1,136 @@
+// How near another boat is and will come, if it and this one both hold their course and speed.
+
+must not panic
+
+import arrays
+
+import ./channel { slots_per_cycle }
+import ./fix { Course, Fix }
+import ./sightings { Age }
+
+// Speeds are in tenths of a knot. This is how far a boat goes at the least of them.
+const meters_a_second = 1852.0 / 10.0 / 3600.0
+const meters_a_slot = meters_a_second * 60.0 / F64(slots_per_cycle)
+
+// Two velocities that differ at all do so by more than this, even at speed 1 and a degree apart.
+const least_relative_speed = 0.01
+
+// A few times the most that rounding can add to a distance times a speed, as a share of it. Without
+// this allowance, a boat that's exactly at its nearest could seem to be closing.
+const rounding_error = 1e-14
+
+// Where a boat should be by now, in meters. That may be beyond the area that a report can name.
+pub data Estimate { east: Int, north: Int }
+
+// In meters and seconds. The largest is about a century, to close 3,000 km at a millimeter a
+// second.
+pub type Whole = Int where 0 <= it < 1 << 40
+
+pub type Approach {
+  pub readonly estimate: Estimate,
+  pub readonly distance: Whole,
+  pub readonly is_closing: Bool = false,
+  pub readonly least_distance: Whole,
+  pub readonly seconds_to_least: Whole = 0,
+}
+  claim @least_distance <= @distance
+  claim @is_closing or (@least_distance == @distance and @seconds_to_least == 0)
+
+// `theirs` was reported `age` slots ago, and `ours` is where we are now.
+pub fn Approach.of(ours: Fix, theirs: Fix, age: Age) -> Approach {
+  claim never panics
+
+  heading = direction(theirs.course)
+  run = F64(theirs.speed * age) * meters_a_slot
+  estimate = Estimate {
+    east: theirs.position.east + whole(run * heading.x),
+    north: theirs.position.north + whole(run * heading.y),
+  }
+
+  offset = Vector {
+    x: F64(theirs.position.east - ours.position.east) + run * heading.x,
+    y: F64(theirs.position.north - ours.position.north) + run * heading.y,
+  }
+
+  distance = whole(offset.length())
+
+  // Measuring from their course keeps two boats on the same one exactly parallel.
+  our_heading = direction((ours.course - theirs.course).floor_mod(360))
+  velocity = Vector {
+    x: -F64(ours.speed) * our_heading.x,
+    y: F64(theirs.speed) - F64(ours.speed) * our_heading.y,
+  }
+
+  noise = rounding_error * (offset.length() + run) * F64(ours.speed + theirs.speed)
+  pass = Pass.of(offset.facing(heading), velocity, noise)
+    else return Approach { estimate, distance, least_distance: distance }
+
+  Approach {
+    estimate,
+    distance,
+    is_closing: true,
+    least_distance: min(whole(pass.miss), distance),
+    seconds_to_least: whole(pass.seconds_to_go(pass.to_go)),
+  }
+}
+
+type Length = F64 where 0.0 <= it <= 1e8
+
+// A closing boat's straight track past this one, which comes nearest after `to_go` meters.
+type Pass { speed: F64 where least_relative_speed <= it <= 1e4, to_go: Length, miss: Length }
+
+// Returns none unless the distance is shrinking. Both vectors are relative to this boat.
+fn Pass.of(offset: Vector, velocity: Vector, noise: F64) -> Pass? {
+  proved require offset.is_within(1e7), velocity.is_within(2000.0)
+
+  claim never panics
+
+  speed = velocity.length()
+  if speed < least_relative_speed { return none }
+  track = Vector { x: velocity.x / speed, y: velocity.y / speed }
+  on_track = offset.facing(track)
+  if on_track.y * speed >= -noise { return none }
+  Pass { speed, to_go: on_track.y.abs(), miss: on_track.x.abs() }
+}
+
+fn Pass.seconds_to_go(self, meters: Length) -> F64 {
+  claim 0.0 <= result <= 1e12
+
+  meters / (@speed * meters_a_second)
+}
+
+type Vector { x: F64, y: F64 }
+
+spec fn Vector.is_within(self, limit: F64) -> Bool { @x.abs() <= limit and @y.abs() <= limit }
+
+fn Vector.length(self) -> F64 { (@x * @x + @y * @y).sqrt() }
+
+// The same vector, with y along a step of 1 and x to the right of that.
+fn Vector.facing(self, step: Vector) -> Vector {
+  Vector { x: @x * step.y - @y * step.x, y: @x * step.x + @y * step.y }
+}
+
+type Sine = F64 where -1.0 <= it <= 1.0
+
+const sines: [Sine; 91] = arrays.filled_by(degrees => F64(degrees).to_radians().sin())
+
+// A step of 1 on a course. All four quarters share one table, so that the axes are exact.
+fn direction(course: Course) -> Vector {
+  claim result.is_within(1.0)
+
+  (sine, cosine) = (sines[course % 90], sines[90 - course % 90])
+  match course / 90 {
+    0 => Vector { x: sine, y: cosine }
+    1 => Vector { x: cosine, y: -sine }
+    2 => Vector { x: -sine, y: -cosine }
+    else => Vector { x: -cosine, y: sine }
+  }
+}
+
+fn whole(number: F64) -> Int {
+  require number.abs() <= 1e12
+
+  claim result.abs() < 1 << 40 and (result >= 0 or number < 0.0)
+
+  number.round().to_int() else never
+}

@@ -154,6 +154,15 @@ pub fn Radio.contact(self, boat: BoatId) -> Contact? {
   lookout.contact(@sightings, @fix, boat)
 }
 
+// Fills the room with the nearest contacts, in order, and returns how many there are in all. Room
+// that's left over is set to none.
+pub fn Radio.contacts(self, edit room: [Contact?]) -> Int {
+  claim never allocates
+  claim terminates
+
+  lookout.contacts(@sightings, @fix, edit room)
+}
+
 // Nothing announces the first report, so its slot is chosen as late as possible, just before its
 // window opens.
 fn Radio.wait_to_join(edit self) {

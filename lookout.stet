@@ -5,7 +5,8 @@ must not panic
 
 import ./approach { Approach, Estimate, Whole }
 import ./fix { Fix }
-import ./report { BoatId }
+import ./heapsort
+import ./report { BoatId, max_boats }
 import ./sightings { Age, Sighting, Sightings }
 
 const lost_age = 2400
@@ -49,4 +50,31 @@ pub fn contact(heard: Sightings, ours: Fix, boat: BoatId) -> Contact? {
     least_distance: approach.least_distance,
     seconds_to_least: approach.seconds_to_least,
   }
+}
+
+pub fn contacts(heard: Sightings, ours: Fix, edit room: [Contact?]) -> Int {
+  list(edit room, boat => contact(heard, ours, boat), found => found.distance)
+}
+
+// Fills the room with the boats' entries, by least measure and then by boat number, and empties
+// what's left of it. Returns how many entries there are in all.
+fn list<Entry: Plain>(
+  edit room: [Entry?],
+  entry_of: pure fn(BoatId) -> Entry?,
+  measure: pure fn(Entry) -> Whole,
+) -> Int {
+  // Each key is a measure with a boat's number below it, which is less to move than an entry.
+  var keys = [0; max_boats], count = 0
+  for boat in 0..max_boats {
+    entry = entry_of(u16(boat)) else continue
+    keys[count] = measure(entry) * max_boats + boat
+    count += 1
+  }
+
+  heapsort.sort(edit keys[..count])
+  for at in 0..room.size {
+    room[at] = if at < count { entry_of(u16(keys[at].floor_mod(max_boats))) } else { none }
+  }
+
+  count
 }

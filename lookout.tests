@@ -186,3 +186,51 @@ test "an estimate may lie beyond the area that a report can name" {
   wait(edit radio, 11_999)
   expect radio.contact(7)?.estimate == Estimate { east: 1_056_461, north: 0 }
 }
+
+fn among_three_boats() -> Radio {
+  var radio = switch_on()
+  for (boat, fix) in [(9, at(300, 0, 20, 270)), (4, at(0, 300, 20, 180)), (6, at(0, -600, 120))] {
+    wait(edit radio, 1)
+    hear(edit radio, boat, fix)
+  }
+
+  radio
+}
+
+// The count, and then each boat that was listed with its distance.
+fn nearest(radio: Radio, size: Size) -> (Int, List<(Int, Int)>) {
+  var room = List<Contact?>.filled(size, none)
+  count = radio.contacts(edit room)
+  (count, room.filter_map(entry => entry.map(found => (Int(found.boat), found.distance))))
+}
+
+test "contacts are listed by the distances shown, and then by number" {
+  radio = among_three_boats()
+  expect nearest(radio, 5) == (3, [(4, 300), (9, 300), (6, 600)])
+  expect nearest(radio, 1) == (3, [(4, 300)])
+  expect nearest(radio, 0) == (3, [])
+}
+
+test "room that's used again keeps nothing of an earlier list" {
+  var radio = among_three_boats(), room: [Contact?; 3] = [none; 3]
+  expect radio.contacts(edit room) == 3
+  wait(edit radio, 11_999)
+  expect radio.contacts(edit room) == 1
+  expect room == [radio.contact(6), none, none]
+}
+
+// Gives a radio each boat's report in turn, in the slots where it listens.
+fn hear_every_boat(edit radio: Radio, fix_of: fn(Int) -> Fix) {
+  for boat in 0..4096 {
+    while radio.next_slot() is not none {}
+    hear(edit radio, boat, fix_of(boat))
+  }
+}
+
+test "there's room for every other boat" {
+  var radio = switch_on()
+  hear_every_boat(edit radio, boat => at(5000 - boat, 0))
+  others = List.filled_by(4096, boat => (boat, 5000 - boat)).filter(((boat, _)) => boat != 1)
+  expect nearest(radio, 4096) == (4095, others.reversed())
+  expect radio.contact(1) is none
+}

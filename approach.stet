@@ -15,9 +15,10 @@ const meters_a_slot = meters_a_second * 60.0 / F64(slots_per_cycle)
 // Two velocities that differ at all do so by more than this, even at speed 1 and a degree apart.
 const least_relative_speed = 0.01
 
-// A few times the most that rounding can add to a distance times a speed, as a share of it. Without
-// this allowance, a boat that's exactly at its nearest could seem to be closing.
-const rounding_error = 1e-14
+// A few times the most that rounding can move a track, as a share of the distance. That's under a
+// micrometer, but without allowing for it, a boat that's exactly at its nearest could seem to be
+// closing, and one that just touches a circle could seem to be inside it for seconds.
+const rounding_error = 1e-13
 
 // Where a boat should be by now, in meters. That may be beyond the area that a report can name.
 pub data Estimate { east: Int, north: Int }
@@ -26,15 +27,19 @@ pub data Estimate { east: Int, north: Int }
 // second.
 pub type Whole = Int where 0 <= it < 1 << 40
 
+// A distance or a time to be warned of.
+pub type Limit = Int where it >= 0
+
 pub type Approach {
   pub readonly estimate: Estimate,
   pub readonly distance: Whole,
-  pub readonly is_closing: Bool = false,
   pub readonly least_distance: Whole,
   pub readonly seconds_to_least: Whole = 0,
+  exact_distance: Length,
+  pass: Pass? = none,
 }
   claim @least_distance <= @distance
-  claim @is_closing or (@least_distance == @distance and @seconds_to_least == 0)
+  claim @pass is not none or (@least_distance == @distance and @seconds_to_least == 0)
 
 // `theirs` was reported `age` slots ago, and `ours` is where we are now.
 pub fn Approach.of(ours: Fix, theirs: Fix, age: Age) -> Approach {
@@ -52,7 +57,8 @@ pub fn Approach.of(ours: Fix, theirs: Fix, age: Age) -> Approach {
     y: F64(theirs.position.north - ours.position.north) + run * heading.y,
   }
 
-  distance = whole(offset.length())
+  exact_distance = offset.length()
+  distance = whole(exact_distance)
 
   // Measuring from their course keeps two boats on the same one exactly parallel.
   our_heading = direction((ours.course - theirs.course).floor_mod(360))
@@ -61,17 +67,38 @@ pub fn Approach.of(ours: Fix, theirs: Fix, age: Age) -> Approach {
     y: F64(theirs.speed) - F64(ours.speed) * our_heading.y,
   }
 
-  noise = rounding_error * (offset.length() + run) * F64(ours.speed + theirs.speed)
-  pass = Pass.of(offset.facing(heading), velocity, noise)
-    else return Approach { estimate, distance, least_distance: distance }
+  pass = Pass.of(offset.facing(heading), velocity, rounding_error * (exact_distance + run))
+    else return Approach { estimate, distance, least_distance: distance, exact_distance }
 
   Approach {
     estimate,
     distance,
-    is_closing: true,
     least_distance: min(whole(pass.miss), distance),
     seconds_to_least: whole(pass.seconds_to_go(pass.to_go)),
+    exact_distance,
+    pass,
   }
+}
+
+pub fn Approach.is_closing(self) -> Bool { @pass is not none }
+
+// Returns none unless the boat is closing, and is or will be within this many meters.
+pub fn Approach.seconds_until_within(self, limit: Limit) -> Whole? {
+  claim never panics
+
+  pass = try @pass
+  if @least_distance > limit { return none }
+  radius = F64(limit)
+  if @exact_distance <= radius { return 0 }
+
+  // The least distance is rounded, so the track may pass just outside the circle.
+  half_chord = if radius - pass.miss > rounding_error * @exact_distance {
+    ((radius - pass.miss) * (radius + pass.miss)).sqrt()
+  } else {
+    0.0
+  }
+
+  whole(pass.seconds_to_go(max(pass.to_go - half_chord, 0.0)))
 }
 
 type Length = F64 where 0.0 <= it <= 1e8
@@ -80,7 +107,7 @@ type Length = F64 where 0.0 <= it <= 1e8
 type Pass { speed: F64 where least_relative_speed <= it <= 1e4, to_go: Length, miss: Length }
 
 // Returns none unless the distance is shrinking. Both vectors are relative to this boat.
-fn Pass.of(offset: Vector, velocity: Vector, noise: F64) -> Pass? {
+fn Pass.of(offset: Vector, velocity: Vector, allowance: F64) -> Pass? {
   proved require offset.is_within(1e7), velocity.is_within(2000.0)
 
   claim never panics
@@ -89,7 +116,7 @@ fn Pass.of(offset: Vector, velocity: Vector, noise: F64) -> Pass? {
   if speed < least_relative_speed { return none }
   track = Vector { x: velocity.x / speed, y: velocity.y / speed }
   on_track = offset.facing(track)
-  if on_track.y * speed >= -noise { return none }
+  if on_track.y >= -allowance { return none }
   Pass { speed, to_go: on_track.y.abs(), miss: on_track.x.abs() }
 }
 

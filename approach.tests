@@ -84,6 +84,13 @@ fn Exact.seconds_to_least(self) -> Real {
 
 fn Exact.least_distance(self) -> Real { @c.plus(@b.times(@seconds_to_least())).root() }
 
+// It's for a boat that's closing, and comes within the limit.
+fn Exact.seconds_until_within(self, limit: Int) -> Real {
+  outside = @c.minus(real(limit).times(real(limit)))
+  if outside.float() <= 0.0 { return real(0) }
+  real(0).minus(@b).minus(@b.times(@b).minus(@a.times(outside)).root()).over(@a)
+}
+
 fn is_rounded(answer: Int, exact: Real) -> Bool { (F64(answer) - exact.float()).abs() < 0.51 }
 
 fn expect_exact(ours: Fix, theirs: Fix, age: Age) {
@@ -91,9 +98,22 @@ fn expect_exact(ours: Fix, theirs: Fix, age: Age) {
   expect is_rounded(approach.estimate.east, exact.east)
   expect is_rounded(approach.estimate.north, exact.north)
   expect is_rounded(approach.distance, exact.c.root())
-  expect approach.is_closing == exact.is_closing()
+  expect approach.is_closing() == exact.is_closing()
   expect is_rounded(approach.least_distance, exact.least_distance())
   expect is_rounded(approach.seconds_to_least, exact.seconds_to_least())
+
+  (least, now) = (approach.least_distance, approach.distance)
+  for limit in [0, max(least - 1, 0), least, least + 1, (least + now) / 2, now, Int.max_value()] {
+    until = approach.seconds_until_within(limit)
+    misses_by = exact.least_distance().float() - F64(limit)
+    if not exact.is_closing() or misses_by > 0.51 {
+      expect until is none
+    } else if misses_by < 1e-20 {
+      expect until is some(seconds) and is_rounded(seconds, exact.seconds_until_within(limit))
+    } else if until is some(seconds) {
+      expect seconds == approach.seconds_to_least
+    }
+  }
 }
 
 fn at(east: Int, north: Int, speed: Int = 0, course: Int = 0) -> Fix {
@@ -152,6 +172,19 @@ test "a boat that's exactly at its nearest isn't closing" {
 test "a boat is closing until the very slot in which it's abeam" {
   // At 10 knots, it goes 463 m in 3,600 slots.
   theirs = at(463, 50, 100, 270)
-  expect Approach.of(at(0, 0), theirs, 3599).is_closing
-  expect not Approach.of(at(0, 0), theirs, 3600).is_closing
+  expect Approach.of(at(0, 0), theirs, 3599).is_closing()
+  expect not Approach.of(at(0, 0), theirs, 3600).is_closing()
+}
+
+// A generated test found the first of these. Each track just touches a circle of whole meters.
+test "a slow boat that only grazes a distance is timed to the second" {
+  expect_exact(at(1_048_191, -1_047_552, 1, 0), at(0, 2, 0, 1), 0)
+  (ours, theirs) = each(((10, 89), (10, 91)), ((511, 60), (510, 60)), ((10, 0), (0, 123)))
+  for east in 1_000_000..1_000_100 by 2 {
+    expect_exact(
+      at(-1_000_000, -1_000_000, ours.0, ours.1),
+      at(east, if ours.1 == 60 { -1_000_000 } else { 1_000_000 }, theirs.0, theirs.1),
+      0,
+    )
+  }
 }

@@ -35,9 +35,11 @@ pub type Damaged = report.Damaged
 pub type Estimate = approach.Estimate
 pub type Fix = fix.Fix
 pub type Frame = report.Frame
+pub type Limit = approach.Limit
 pub type Position = fix.Position
 pub type Report = report.Report
 pub type Standing = lookout.Standing
+pub type Warning = lookout.Warning
 
 type ListeningTime = Int where 0 <= it <= slots_per_cycle
 
@@ -161,6 +163,15 @@ pub fn Radio.contacts(self, edit room: [Contact?]) -> Int {
   claim terminates
 
   lookout.contacts(@sightings, @fix, edit room)
+}
+
+// Lists the contacts that are closing, and are or will be within `meters` within `seconds`, unless
+// both boats are under 1 knot. It fills the room as `contacts` does, but with the soonest.
+pub fn Radio.warnings(self, meters: Limit, seconds: Limit, edit room: [Warning?]) -> Int {
+  claim never allocates
+  claim terminates
+
+  lookout.warnings(@sightings, @fix, meters, seconds, edit room)
 }
 
 // Nothing announces the first report, so its slot is chosen as late as possible, just before its

@@ -3,13 +3,14 @@
 
 must not panic
 
-import ./approach { Approach, Estimate, Whole }
+import ./approach { Approach, Estimate, Limit, Whole }
 import ./fix { Fix }
 import ./heapsort
 import ./report { BoatId, max_boats }
 import ./sightings { Age, Sighting, Sightings }
 
 const lost_age = 2400
+const moored_under = 10  // 1 knot
 
 // A contact is overdue once the slot that it announced for its next report has passed.
 pub type Standing = current | overdue | lost
@@ -31,14 +32,15 @@ pub data Contact {
   seconds_to_least: Whole,
 }
 
+// A contact that's closing, and the time until it's first within the distance that was asked about.
+pub data Warning { contact: Contact, seconds: Whole }
+
 fn standing_of(sighting: Sighting) -> Standing {
   if sighting.age >= lost_age { return :lost }
   if sighting.age > sighting.next_in { :overdue } else { :current }
 }
 
-pub fn contact(heard: Sightings, ours: Fix, boat: BoatId) -> Contact? {
-  sighting = try heard.get(boat)
-  approach = Approach.of(ours, sighting.fix, sighting.age)
+fn Contact.of(boat: BoatId, sighting: Sighting, approach: Approach) -> Contact {
   Contact {
     boat,
     fix: sighting.fix,
@@ -46,14 +48,46 @@ pub fn contact(heard: Sightings, ours: Fix, boat: BoatId) -> Contact? {
     standing: standing_of(sighting),
     estimate: approach.estimate,
     distance: approach.distance,
-    is_closing: approach.is_closing,
+    is_closing: approach.is_closing(),
     least_distance: approach.least_distance,
     seconds_to_least: approach.seconds_to_least,
   }
 }
 
+pub fn contact(heard: Sightings, ours: Fix, boat: BoatId) -> Contact? {
+  sighting = try heard.get(boat)
+  Contact.of(boat, sighting, Approach.of(ours, sighting.fix, sighting.age))
+}
+
+pub fn warning(
+  heard: Sightings,
+  ours: Fix,
+  boat: BoatId,
+  meters: Limit,
+  seconds: Limit,
+) -> Warning? {
+  sighting = try heard.get(boat)
+
+  // Moored neighbors would raise warnings all day.
+  if ours.speed < moored_under and sighting.fix.speed < moored_under { return none }
+  approach = Approach.of(ours, sighting.fix, sighting.age)
+  until = try approach.seconds_until_within(meters)
+  if until > seconds { return none }
+  Warning { contact: Contact.of(boat, sighting, approach), seconds: until }
+}
+
 pub fn contacts(heard: Sightings, ours: Fix, edit room: [Contact?]) -> Int {
   list(edit room, boat => contact(heard, ours, boat), found => found.distance)
+}
+
+pub fn warnings(
+  heard: Sightings,
+  ours: Fix,
+  meters: Limit,
+  seconds: Limit,
+  edit room: [Warning?],
+) -> Int {
+  list(edit room, boat => warning(heard, ours, boat, meters, seconds), found => found.seconds)
 }
 
 // Fills the room with the boats' entries, by least measure and then by boat number, and empties

@@ -146,16 +146,28 @@ fn distances(radio: Radio, boat: BoatId) -> (Int, Int, Int)? {
   (found.distance, found.least_distance, found.seconds_to_least)
 }
 
+// The count, and then each boat that was listed with its seconds.
+fn soonest(radio: Radio, meters: Limit, seconds: Limit, size: Size = 8) -> (Int, List<(Int, Int)>) {
+  var room = List<Warning?>.filled(size, none)
+  count = radio.warnings(meters, seconds, edit room)
+  listed = room.filter_map(entry => entry)
+  expect listed.all(found => found.contact == radio.contact(found.contact.boat))
+  (count, listed.map(found => (Int(found.contact.boat), found.seconds)))
+}
+
 test "a contact is carried straight along its course, even once it's lost" {
   var radio = switch_on()
   hear(edit radio, 7, Fix { ..at(1000, 0, 100, 270), turn_rate: 60 })
   wait(edit radio, 400)
   expect radio.contact(7)?.estimate == Estimate { east: 949, north: 0 }
   expect distances(radio, 7) == (949, 0, 184) and radio.contact(7)?.is_closing == true
+  expect soonest(radio, 100, 170) == (1, [(7, 165)])
+  expect soonest(radio, 100, 160) == (0, [])
 
   wait(edit radio, 3600)
   expect radio.contact(7)?.standing == Standing.lost
   expect radio.contact(7)?.estimate == Estimate { east: 486, north: 0 }
+  expect soonest(radio, 100, 170) == (1, [(7, 75)])
 }
 
 test "a boat that's drawing away is at its nearest now" {
@@ -163,21 +175,26 @@ test "a boat that's drawing away is at its nearest now" {
   hear(edit radio, 7, Fix { ..at(1000, 0, 100, 90), turn_rate: 60 })
   wait(edit radio, 400)
   expect distances(radio, 7) == (1051, 1051, 0) and radio.contact(7)?.is_closing == false
+  expect soonest(radio, 2000, 170) == (0, [])
 }
 
 test "a change in our own speed counts in the same slot" {
   var radio = switch_on(at(0, 0, 100, 0))
   hear(edit radio, 8, at(1000, 1100, 100, 270))
   expect distances(radio, 8) == (1487, 71, 204)
+  expect soonest(radio, 100, 300) == (1, [(8, 194)])
+  expect soonest(radio, 50, 300) == (0, [])
 
   radio.set_fix(at(0, 0))
   expect distances(radio, 8) == (1487, 1100, 194)
+  expect soonest(radio, 100, 300) == (0, [])
 }
 
 test "a boat that's keeping station beside us isn't closing" {
   var radio = switch_on(at(0, 0, 50, 45))
   hear(edit radio, 5, at(20, 0, 50, 45))
   expect distances(radio, 5) == (20, 20, 0) and radio.contact(5)?.is_closing == false
+  expect soonest(radio, 100, 300) == (0, [])
 }
 
 test "an estimate may lie beyond the area that a report can name" {
@@ -233,4 +250,76 @@ test "there's room for every other boat" {
   others = List.filled_by(4096, boat => (boat, 5000 - boat)).filter(((boat, _)) => boat != 1)
   expect nearest(radio, 4096) == (4095, others.reversed())
   expect radio.contact(1) is none
+}
+
+test "there's no warning when both boats are under 1 knot" {
+  (ours, theirs, expected) = each<(Fix, Fix, Int?)>(
+    (at(0, 0), at(20, 0, 9, 270), none),
+    (at(0, 0, 9, 90), at(20, 0, 9, 270), none),
+    (at(0, 0), at(20, 0, 10, 270), 0),
+    (at(0, 0, 10, 90), at(20, 0), 0),
+    (at(0, 0, 50, 90), at(500, 0), 156),
+  )
+
+  var radio = switch_on(ours)
+  hear(edit radio, 5, theirs)
+  expect soonest(radio, 100, 300)
+    == if expected is some(seconds) { (1, [(5, seconds)]) } else { (0, []) }
+}
+
+test "warnings are listed by the seconds shown, and then by number" {
+  radio = among_three_boats()
+  expect soonest(radio, 100, 300) == (3, [(6, 81), (4, 194), (9, 194)])
+  expect soonest(radio, 100, 300, size: 2) == (3, [(6, 81), (4, 194)])
+  expect soonest(radio, 100, 300, size: 0) == (3, [])
+}
+
+test "a distance and a time may be 0, or as large as an Int" {
+  var radio = switch_on()
+  hear(edit radio, 7, at(1000, 1000, 100, 225))
+  expect soonest(radio, 0, Int.max_value()) == (1, [(7, 275)])
+  expect soonest(radio, Int.max_value(), 0) == (1, [(7, 0)])
+  expect soonest(radio, 0, 0) == (0, [])
+}
+
+test "a full radio's lists are the front of all its entries, sorted" (seed: Int) {
+  var rng = random.new(seed), radio = switch_on(at(0, 0, rng.below(20), rng.below(360)))
+  hear_every_boat(edit radio, _ => {
+    at(rng.between(-900, 900), rng.between(-900, 900), rng.below(60), rng.below(360))
+  })
+
+  // By now, the first boats may have been dropped.
+  wait(edit radio, rng.below(11_000))
+  var all = List<(Int, Int)>(), warned = List<(Int, Int)>()
+  for boat in 0..4096 {
+    found = radio.contact(u16(boat)) else continue
+    all.push((boat, found.distance))
+    until = Approach.of(radio.fix, found.fix, found.age).seconds_until_within(300) else continue
+    if until <= 600 and max(radio.fix.speed, found.fix.speed) >= 10 { warned.push((boat, until)) }
+  }
+
+  all.sort_by(((_, meters)) => meters)
+  warned.sort_by(((_, seconds)) => seconds)
+  for size in [1, rng.below(100), 5000] {
+    expect nearest(radio, size) == (all.size, copy all.first_items(size))
+    expect soonest(radio, 300, 600, size) == (warned.size, copy warned.first_items(size))
+  }
+}
+
+test "a radio that's asked for both lists in every slot sends the same frames as one that never is" {
+  var asked = switch_on(at(0, 0, 90)), left_alone = switch_on(at(0, 0, 90)), rng = random.new(1)
+  var sent = 0, warned = 0
+  for _ in 0..3 * 2400 {
+    frame = asked.next_slot()
+    expect frame == left_alone.next_slot()
+    sent += Int(frame is not none)
+
+    (boat, fix) = (rng.below(20), at(rng.below(900), rng.below(900), 50, rng.below(360)))
+    hear(edit asked, boat, fix)
+    hear(edit left_alone, boat, fix)
+    _ = nearest(asked, 4)
+    warned += soonest(asked, 100, 300).0
+  }
+
+  expect sent > 20 and warned > 1000
 }

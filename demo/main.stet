@@ -1,8 +1,9 @@
-// Follows one tug through a job in a busy harbor, and then crowds the harbor until slots run out.
+// Follows one tug through a job in a busy harbor, warns two tugs on crossing courses, and then
+// crowds the harbor until slots run out.
 
 import random
 
-import harborradio { Fix, Position }
+import harborradio { BoatId, Fix, Position, Radio, Warning }
 import harborradio/channel { slots_per_cycle }
 import harborradio/harbor { Harbor }
 
@@ -83,6 +84,41 @@ fn follow_a_tug() {
   }
 }
 
+// What a skipper is shown of another tug, and of any that will be within 100 m in 3 minutes.
+fn lookout_row(radio: Radio, other: BoatId) -> Text {
+  contact = radio.contact(other) else return "not heard yet"
+  now = "{contact.distance}".pad_start(4)
+  least = "{contact.least_distance}".pad_start(3)
+  var row = "{now} m away, {least} m at the nearest"
+  var room: [Warning?; 1] = [none]
+  _ = radio.warnings(100, 180, edit room)
+  if room[0] is some(warning) { row.add("   WARNING: within 100 m in {warning.seconds} s") }
+  row
+}
+
+fn cross_courses() {
+  var harbor = Harbor.new(30_000, 1)
+  ada = harbor.launch(Fix { position: Position { east: 0, north: -1800 }, speed: 97, course: 0 })
+  bea = harbor.launch(Fix { position: Position { east: 1800, north: 0 }, speed: 97, course: 270 })
+  full_ahead = Leg { doing: "full ahead", speed: 97 }
+  giving_way = Leg { doing: "giving way", speed: 39 }
+
+  Console.print("\nAda heads north, and Bea west across her bow. This is what Ada sees of Bea.\n")
+  for second in 1..=420 {
+    leg = if second <= 240 { full_ahead } else { giving_way }
+    harbor.set_fix(ada, sail(harbor.radios[ada].fix, full_ahead))
+    harbor.set_fix(bea, sail(harbor.radios[bea].fix, leg))
+    for _ in 0..slots_per_cycle / 60 {
+      harbor.next_slot(_ => {})
+    }
+
+    if second % 30 == 0 {
+      time = "{second / 60}:{(second % 60).zero_pad(2)}"
+      Console.print("{time}  {leg.doing}  {lookout_row(harbor.radios[ada], bea)}")
+    }
+  }
+}
+
 data Band { under_meters: F64, sent: Int = 0, received: Int = 0 }
 
 // Returns the share of reports that arrive in each band of distance, once the harbor has settled.
@@ -119,5 +155,6 @@ fn crowd_the_harbor() {
 
 fn main() {
   follow_a_tug()
+  cross_courses()
   crowd_the_harbor()
 }

@@ -40,6 +40,8 @@ pub type Approach {
 }
   claim @least_distance <= @distance
   claim @pass is not none or (@least_distance == @distance and @seconds_to_least == 0)
+  claim @distance == whole(@exact_distance)
+  claim if @pass is some(pass) { @seconds_to_least == whole(pass.seconds) }
 
 // `theirs` was reported `age` slots ago, and `ours` is where we are now.
 pub fn Approach.of(ours: Fix, theirs: Fix, age: Age) -> Approach {
@@ -74,7 +76,7 @@ pub fn Approach.of(ours: Fix, theirs: Fix, age: Age) -> Approach {
     estimate,
     distance,
     least_distance: min(whole(pass.miss), distance),
-    seconds_to_least: whole(pass.seconds_to_go(pass.to_go)),
+    seconds_to_least: whole(pass.seconds),
     exact_distance,
     pass,
   }
@@ -85,26 +87,31 @@ pub fn Approach.is_closing(self) -> Bool { @pass is not none }
 // Returns none unless the boat is closing, and is or will be within this many meters.
 pub fn Approach.seconds_until_within(self, limit: Limit) -> Whole? {
   claim never panics
+  claim (result is not none) == (@is_closing() and @least_distance <= limit)
+  claim if result is some(seconds) {
+    seconds <= if @distance < limit { 0 } else { @seconds_to_least + 1 }
+  }
 
   pass = try @pass
   if @least_distance > limit { return none }
   radius = F64(limit)
   if @exact_distance <= radius { return 0 }
 
-  // The least distance is rounded, so the track may pass just outside the circle.
-  half_chord = if radius - pass.miss > rounding_error * @exact_distance {
-    ((radius - pass.miss) * (radius + pass.miss)).sqrt()
-  } else {
-    0.0
-  }
-
-  whole(pass.seconds_to_go(max(pass.to_go - half_chord, 0.0)))
+  // The least distance is rounded, so the track may also pass just outside the circle.
+  if radius - pass.miss <= rounding_error * @exact_distance { return @seconds_to_least }
+  prove @distance >= limit
+  inside = seconds_to_go(half_chord(radius, pass.miss), pass.speed)
+  until = max(pass.seconds - inside, 0.0)
+  prove until <= pass.seconds
+  whole(until)
 }
 
 type Length = F64 where 0.0 <= it <= 1e8
+type Seconds = F64 where 0.0 <= it <= 1e12
+type RelativeSpeed = F64 where least_relative_speed <= it <= 1e4
 
-// A closing boat's straight track past this one, which comes nearest after `to_go` meters.
-type Pass { speed: F64 where least_relative_speed <= it <= 1e4, to_go: Length, miss: Length }
+// A closing boat's straight track past this one: by how much it misses, and when.
+type Pass { speed: RelativeSpeed, miss: Length, seconds: Seconds }
 
 // Returns none unless the distance is shrinking. Both vectors are relative to this boat.
 fn Pass.of(offset: Vector, velocity: Vector, allowance: F64) -> Pass? {
@@ -117,13 +124,18 @@ fn Pass.of(offset: Vector, velocity: Vector, allowance: F64) -> Pass? {
   track = Vector { x: velocity.x / speed, y: velocity.y / speed }
   on_track = offset.facing(track)
   if on_track.y >= -allowance { return none }
-  Pass { speed, to_go: on_track.y.abs(), miss: on_track.x.abs() }
+  Pass { speed, miss: on_track.x.abs(), seconds: seconds_to_go(on_track.y.abs(), speed) }
 }
 
-fn Pass.seconds_to_go(self, meters: Length) -> F64 {
-  claim 0.0 <= result <= 1e12
+// How far a track goes inside a circle before it's nearest to the center.
+fn half_chord(radius: Length, miss: Length) -> Length {
+  require miss <= radius
 
-  meters / (@speed * meters_a_second)
+  ((radius - miss) * (radius + miss)).sqrt()
+}
+
+fn seconds_to_go(meters: Length, speed: RelativeSpeed) -> Seconds {
+  meters / (speed * meters_a_second)
 }
 
 type Vector { x: F64, y: F64 }

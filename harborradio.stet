@@ -161,6 +161,12 @@ pub fn Radio.contact(self, boat: BoatId) -> Contact? {
 pub fn Radio.contacts(self, edit room: [Contact?]) -> Int {
   claim never allocates
   claim terminates
+  claim lookout.is_front_of_list(
+    room,
+    result,
+    boat => @contact(boat),
+    found => (found.distance, found.boat),
+  )
 
   lookout.contacts(@sightings, @fix, edit room)
 }
@@ -170,6 +176,12 @@ pub fn Radio.contacts(self, edit room: [Contact?]) -> Int {
 pub fn Radio.warnings(self, meters: Limit, seconds: Limit, edit room: [Warning?]) -> Int {
   claim never allocates
   claim terminates
+  claim lookout.is_front_of_list(
+    room,
+    result,
+    boat => lookout.warning(@sightings, @fix, boat, meters, seconds),
+    found => (found.seconds, found.contact.boat),
+  )
 
   lookout.warnings(@sightings, @fix, meters, seconds, edit room)
 }

@@ -66,6 +66,25 @@ pub fn warning(
   meters: Limit,
   seconds: Limit,
 ) -> Warning? {
+  // The speed is written out, so that a slip in the constant can't change the claims too.
+  spec could_be_warned_of = contact(heard, ours, boat) is some(found)
+    and found.is_closing
+    and found.least_distance <= meters
+    and (ours.speed >= 10 or found.fix.speed >= 10)
+
+  claim if result is some(given) {
+    could_be_warned_of and given.contact == contact(heard, ours, boat) and given.seconds <= seconds
+  }
+
+  // A skipper is never shown a boat that's too near, or soon will be, without a warning of it.
+  claim if could_be_warned_of and contact(heard, ours, boat) is some(found) {
+    if found.distance < meters {
+      result is some(given) and given.seconds == 0
+    } else if found.seconds_to_least < seconds {
+      result is not none
+    }
+  }
+
   sighting = try heard.get(boat)
 
   // Moored neighbors would raise warnings all day.
@@ -77,7 +96,14 @@ pub fn warning(
 }
 
 pub fn contacts(heard: Sightings, ours: Fix, edit room: [Contact?]) -> Int {
-  list(edit room, boat => contact(heard, ours, boat), found => found.distance)
+  claim is_front_of_list(
+    room,
+    result,
+    boat => contact(heard, ours, boat),
+    found => (found.distance, found.boat),
+  )
+
+  list(edit room, boat => contact(heard, ours, boat), found => (found.distance, found.boat))
 }
 
 pub fn warnings(
@@ -87,28 +113,114 @@ pub fn warnings(
   seconds: Limit,
   edit room: [Warning?],
 ) -> Int {
-  list(edit room, boat => warning(heard, ours, boat, meters, seconds), found => found.seconds)
+  claim is_front_of_list(
+    room,
+    result,
+    boat => warning(heard, ours, boat, meters, seconds),
+    found => (found.seconds, found.contact.boat),
+  )
+
+  list(
+    edit room,
+    boat => warning(heard, ours, boat, meters, seconds),
+    found => (found.seconds, found.contact.boat),
+  )
 }
 
-// Fills the room with the boats' entries, by least measure and then by boat number, and empties
-// what's left of it. Returns how many entries there are in all.
+// Fills the room with the boats' entries, in the order of their ranks, and empties what's left of
+// it. Returns how many entries there are in all.
 fn list<Entry: Plain>(
   edit room: [Entry?],
   entry_of: pure fn(BoatId) -> Entry?,
-  measure: pure fn(Entry) -> Whole,
+  rank: pure fn(Entry) -> (Whole, BoatId),
 ) -> Int {
-  // Each key is a measure with a boat's number below it, which is less to move than an entry.
+  proved require every boat: BoatId {
+    if entry_of(boat) is some(entry) { rank(entry).1 == boat }
+  }
+
+  claim is_front_of_list(room, result, entry_of, rank)
+
+  // Each key is a rank in one number, which is less to move than an entry.
   var keys = [0; max_boats], count = 0
   for boat in 0..max_boats {
+    invariant 0 <= count <= boat
+    invariant count == range_list(0, boat).count(other => has_entry(other, entry_of))
+    invariant every i in 0..count {
+      keys[i] >= 0 and keys[i] % max_boats < boat and is_key(keys[i], entry_of, rank)
+    }
+
+    invariant keys[..count].all_distinct(key => key)
+    invariant every other: BoatId {
+      if other < boat and entry_of(other) is some(entry) {
+        keys[..count].has(rank(entry).0 * max_boats + other)
+      }
+    }
+
     entry = entry_of(u16(boat)) else continue
-    keys[count] = measure(entry) * max_boats + boat
+    keys[count] = rank(entry).0 * max_boats + boat
     count += 1
   }
 
   heapsort.sort(edit keys[..count])
+  prove every i in 0..count { is_key(keys[i], entry_of, rank) }
+  prove every i in 0..count {
+    every j in i + 1..count { keys[i] < keys[j] }
+  }
+
+  prove every other: BoatId {
+    if entry_of(other) is some(entry) { keys[..count].has(rank(entry).0 * max_boats + other) }
+  }
+
   for at in 0..room.size {
-    room[at] = if at < count { entry_of(u16(keys[at].floor_mod(max_boats))) } else { none }
+    invariant every i in 0..at {
+      room[i] == if i < count { entry_of(u16(keys[i] % max_boats)) } else { none }
+    }
+
+    room[at] = if at < count { entry_of(u16(keys[at] % max_boats)) } else { none }
   }
 
   count
+}
+
+spec fn has_entry<Entry: Exact>(boat: Int, entry_of: fn(BoatId) -> Entry?) -> Bool {
+  0 <= boat < max_boats and entry_of(u16(boat)) is not none
+}
+
+spec fn is_key<Entry: Exact>(
+  key: Int,
+  entry_of: fn(BoatId) -> Entry?,
+  rank: fn(Entry) -> (Whole, BoatId),
+) -> Bool {
+  key >= 0
+    and entry_of(u16(key % max_boats)) is some(entry)
+    and key == rank(entry).0 * max_boats + rank(entry).1
+}
+
+// Whether the count is of all the boats that have an entry, and the room has the first of those.
+pub spec fn is_front_of_list<Entry: Exact>(
+  room: [Entry?],
+  count: Int,
+  entry_of: fn(BoatId) -> Entry?,
+  rank: fn(Entry) -> (Whole, BoatId),
+) -> Bool {
+  count == range_list(0, max_boats).count(boat => has_entry(boat, entry_of))
+    and every i in 0..room.size {
+      if room[i] is some(entry) {
+        i < count and identical(entry_of(rank(entry).1), room[i])
+      } else {
+        i >= count
+      }
+    }
+    and every j in 0..room.size {
+      every i in 0..j {
+        if room[i] is some(first) and room[j] is some(second) { rank(first) < rank(second) }
+      }
+    }
+    and every boat: BoatId {
+      if entry_of(boat) is some(entry) {
+        any i in 0..room.size { identical(room[i], entry_of(boat)) }
+          or (count > room.size
+            and every i in 0..room.size { room[i] is some(listed) and rank(listed) < rank(entry) })
+      }
+    }
 }

@@ -5,7 +5,7 @@
 
 pub module
 
-part proved, logged, proofs/reporting, proofs/choosing
+part proved, logged, watching, proofs/reporting, proofs/choosing
 
 must not panic
 

@@ -34,6 +34,10 @@ type Entry {
   heard_at: Time,
 }
 
+fn Entry.fix(self) -> Fix {
+  Fix { position: @position, speed: @speed, course: @course, turn_rate: @turn_rate }
+}
+
 pub type Sightings { entries: [Entry?; max_boats], now: Time = 0 }
 
 pub fn Sightings.new() -> Sightings { Sightings { entries: [none; max_boats] } }
@@ -63,16 +67,21 @@ pub fn Sightings.record(edit self, heard: Report) {
 // Returns none if the boat was never heard, or has been dropped.
 pub fn Sightings.get(self, boat: BoatId) -> Sighting? {
   entry = try @entries[boat]
-  fix = Fix {
-    position: entry.position,
-    speed: entry.speed,
-    course: entry.course,
-    turn_rate: entry.turn_rate,
-  }
-
-  Sighting { fix, next_in: entry.next_in, age: try @age_of(entry) }
+  Sighting { fix: entry.fix(), next_in: entry.next_in, age: try @age_of(entry) }
 }
 
 fn Sightings.age_of(self, entry: Entry) -> Age? {
   Age.of((Int(@now) - entry.heard_at).floor_mod(clock_period))
+}
+
+pub spec fn Sightings.is_clear(self, boat: BoatId) -> Bool { @entries[boat] is none }
+
+// Whether a boat's entry is right for a report that's `age` slots old, and will stay so.
+pub spec fn Sightings.remembers(self, heard: Report, age: Int) -> Bool {
+  entry = @entries[heard.boat] else return age >= dropped_age
+  since_checked = (Int(@now) - heard.boat).floor_mod(max_boats)
+  entry.fix() == heard.fix
+    and entry.next_in == heard.next_in
+    and age == (Int(@now) - entry.heard_at).floor_mod(clock_period)
+    and age - since_checked < dropped_age
 }

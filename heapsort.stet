@@ -16,7 +16,8 @@ pub fn sort(edit keys: [Int]) {
   }
 
   for end in reverse 0..keys.size {
-    invariant is_permutation(keys, old keys) and is_heap_from(keys, 0, end)
+    // The heap is before `end`, and the greatest keys are in order after it.
+    invariant is_heap_from(keys, 0, end)
     invariant every j in end..keys.size {
       every i in 0..j { keys[i] <= keys[j] }
     }
@@ -40,12 +41,6 @@ fn sift_down(edit keys: [Int], top: Size, end: Size) {
 
   var parent: Int = top
   while 2 * parent + 1 < end {
-    invariant parent >= top and is_permutation(keys, old keys)
-    invariant every i in end..keys.size { keys[i] == old keys[i] }
-    invariant every i in 0..end {
-      any j in 0..end { keys[i] == old keys[j] }
-    }
-
     // Only the moving key may be out of place, and its children would fit under its parent.
     invariant every i in 2 * top + 1..end {
       if (i - 1) / 2 != parent {
@@ -54,8 +49,6 @@ fn sift_down(edit keys: [Int], top: Size, end: Size) {
         parent == top or keys[i] <= keys[(parent - 1) / 2]
       }
     }
-
-    invariant parent == top or parent > 2 * top
 
     left = 2 * parent + 1
     child = if left + 1 < end and keys[left + 1] > keys[left] { left + 1 } else { left }

@@ -143,7 +143,6 @@ fn list<Entry: Plain>(
   // Each key is a rank in one number, which is less to move than an entry.
   var keys = [0; max_boats], count = 0
   for boat in 0..max_boats {
-    invariant 0 <= count <= boat
     invariant count == range_list(0, boat).count(other => has_entry(other, entry_of))
     invariant every i in 0..count {
       keys[i] >= 0 and keys[i] % max_boats < boat and is_key(keys[i], entry_of, rank)

@@ -34,7 +34,6 @@ fn never_looks_fresher_than_it_is(
   var radio = Radio.new(boat, fix, seed)
   spec var last: LastWord? = none
   for event in events {
-    invariant radio.boat == boat
     invariant if last is some(word) {
       word.report.boat == watched and radio.sightings.remembers(word.report, word.age)
     } else {

@@ -25,10 +25,7 @@ import ./sightings { Sightings }
 import ./signals { Signal }
 import ./slot_map { SlotMap }
 
-pub type Whole = approach.Whole
-
 pub type Age = sightings.Age
-
 pub type BoatId = report.BoatId
 pub type Contact = lookout.Contact
 pub type Damaged = report.Damaged
@@ -40,6 +37,7 @@ pub type Position = fix.Position
 pub type Report = report.Report
 pub type Standing = lookout.Standing
 pub type Warning = lookout.Warning
+pub type Whole = approach.Whole
 
 type ListeningTime = Int where 0 <= it <= slots_per_cycle
 

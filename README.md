@@ -1,6 +1,6 @@
 # harborradio
 
-A radio layer with which tugs share their positions on one channel, with nobody in charge. Each boat listens, maps the slots that others have reserved, and announces its own choices inside its reports. The package has the radio itself, and a simulated harbor to run radios in.
+A radio layer with which tugs share their positions on one channel, with nobody in charge. Each boat listens, maps the slots that others have reserved, and announces its own choices inside its reports. It also keeps a lookout for the boats around it. The package has the radio itself, and a simulated harbor to run radios in.
 
 ## Using it
 
@@ -43,9 +43,53 @@ fn pass_on(frame: [u8], edit radio: Radio) {
 
 The radio tells time by counting calls, so never skip one. For a slot that you missed, call `next_slot`, drop any frame, and call `hear_noise`. A missed slot still counts toward the first cycle of listening, so create the radio once your receiver is working.
 
-For a whole fleet, use `Harbor` in `tugs/harborradio/harbor`, which models range and collisions. demo/main.stet uses it to follow one tug through a job, and then to crowd the harbor:
+For a whole fleet, use `Harbor` in `tugs/harborradio/harbor`, which models range and collisions. demo/main.stet uses it to follow one tug through a job, to warn two tugs on crossing courses, and then to crowd the harbor:
 
     stet build demo/main.stet -o tmp/demo && tmp/demo
+
+## Keeping a lookout
+
+Every other boat that a radio hears becomes a contact. You supply the room for a list, and get as many from the front as fit, with a count of them all. Room that's left over is set to none.
+
+```stet
+import tugs/harborradio { Fix, Position, Radio, Report, Warning }
+
+fn main() {
+  var radio = Radio.new(1, Fix { position: Position { east: 0, north: 0 }, speed: 100 }, 7)
+  crossing = Fix { position: Position { east: 1000, north: 1100 }, speed: 100, course: 270 }
+  _ = radio.next_slot()
+  _ = radio.hear(Report { boat: 8, fix: crossing, cycles_left: 3, next_in: 200 }.encode())
+
+  // Who will be within 100 m in the next 300 s? This prints "tug 8 (current): 100 m in 194 s".
+  var room: [Warning?; 4] = [none; 4]
+  count = radio.warnings(100, 300, edit room)
+  for entry in room {
+    warning = entry else break
+    contact = warning.contact
+    Console.print("tug {contact.boat} ({contact.standing}): 100 m in {warning.seconds} s")
+  }
+
+  if count > room.size { Console.print("and {count - room.size} more") }
+}
+```
+
+**Warnings assume straight courses, and can't cover a boat that isn't heard.** A boat that turns or changes speed is misplaced until its next report, and one that's out of range, switched off or always drowned out is never a contact. Your own position is the latest `set_fix`, so keep that up to date.
+
+| Call | What it gives |
+|-|-|
+| `contact(boat)` | That boat's `Contact`, or none. |
+| `contacts(edit room)` | The contacts, nearest first. |
+| `warnings(meters, seconds, edit room)` | The contacts that are closing, and are or will be within that distance within that time, soonest first. Each `Warning` has its `contact`, and the `seconds` until it's within the distance. There's none when both boats are under 1 knot. |
+
+| A contact's | Is |
+|-|-|
+| `boat`, `fix`, `age` | Its number, its last reported fix, and the slots since that was heard. |
+| `standing` | `:current` through the slot that it announced for its next report, then `:overdue`, and `:lost` from age 2,400. It's dropped at age 12,000. Overdue and lost contacts are warned of like the rest. |
+| `estimate` | Where it is now, if it has held its course and speed. |
+| `distance`, `is_closing` | How far that is from you, and whether that's shrinking. |
+| `least_distance`, `seconds_to_least` | The nearest that it will come, and when. If it isn't closing, those are its distance now and 0. |
+
+Answers are rounded to whole meters and seconds, and ties in a list go to the lower boat number.
 
 ## The channel
 
@@ -60,11 +104,11 @@ For a whole fleet, use `Harbor` in `tugs/harborradio/harbor`, which models range
 | 150 | 99.9% | 97.4% | 60.6% | 37.9% |
 | 300 | 99.7% | 83.2% | 19.0% | 3.0% |
 
-A radio is about 95 KB. With a report in every slot, it takes about 40 ns a slot (bench/main.stet).
+A radio is about 195 KB. With a report in every slot, it takes about 45 ns a slot (bench/main.stet). A list uses 32 KB of stack, and takes about half a millisecond for all 4,095 boats (test/full_lookout.stet).
 
 ## What's proved
 
-These hold however the boat moves and whatever it hears. The laws about a radio's whole life are in proved.stet and logged.stet.
+These hold however the boat moves and whatever it hears. The laws about a radio's whole life are in proved.stet, logged.stet and watching.stet.
 
 **When a boat transmits**
 - It's silent for its first full cycle, and sends its first report within 850 slots after that.
@@ -81,10 +125,16 @@ These hold however the boat moves and whatever it hears. The laws about a radio'
 - The paces and their thresholds are those above. More speed or a harder turn never gives a slower pace, and crossing a threshold at least doubles it.
 - The next report is never 50 slots or more later than the pace calls for. Nor is it that much sooner, once more than a cycle has passed since the boat last reported at a quicker pace.
 
+**The lookout**
+- A contact's fix, age and standing are just what the last good report from that boat calls for, however long the radio runs. There's a contact exactly when another boat's report was read in the last 12,000 slots.
+- A list's count is of all the boats that belong in it. The room has the first of those, in order and once each, so none is left out in favor of a later one.
+- Going by the numbers that a contact shows, it's warned of if it's closing, either boat makes 1 knot, and it's already inside the distance or will be at its nearest inside both limits. It's never warned of if it isn't closing, if both boats are under 1 knot, if its least distance is over the limit, or with more seconds than were asked about. Working out those numbers is only tested, and so is the warning for a boat that comes within the distance in time but is nearest later.
+- No frame depends on a radio's contacts, and keeping them takes a fixed amount of work in each slot.
+
 **Frames and memory**
 - A frame fits one slot at 9,600 bits a second, and is read back as the report that was sent.
 - A frame is refused if it has the wrong size, or if any one of its bytes has changed.
-- A radio never panics, and none of its five calls allocates.
+- A radio never panics, and none of its eight calls allocates.
 
 ### Where the proofs stop
 - They're about one radio and what it's given. A boat that it never heard may be using a slot that it thinks free, and an owner may have moved since it was heard. The caller has to call `next_slot` once in every slot.
@@ -96,6 +146,8 @@ These hold however the boat moves and whatever it hears. The laws about a radio'
 
 - A sample frame is refused with any two of its bits flipped, and an impossible field is refused under a good checksum. No checksum catches all damage.
 - A frame has the layout that report.stet describes.
+- Three long runs give the very frames that they did before radios kept a lookout.
+- Estimates, distances, times and whether a boat is closing, against a plain version with 200-bit numbers. The code uses floats, and treats a gap of under a ten-trillionth of the distance as none. So a boat that close to its nearest point isn't closing, and one that dips only that far inside a warning's distance is timed as just touching it.
 - A slot is kept for 3 to 8 cycles, expiries are staggered, and equally good slots are chosen evenly.
 - Clashes break up after a cold start and when two fleets meet, and close boats still hear each other in an overloaded harbor. Those depend on chance, and on the simulated channel.
 - The simulated harbor itself, against a plain version of the channel, and with up to 4,096 boats. It checks at run time that each frame which a radio made can be read, and that `set_fix` names a boat that was launched.

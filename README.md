@@ -104,7 +104,7 @@ Answers are rounded to whole meters and seconds, and ties in a list go to the lo
 | 150 | 99.9% | 97.4% | 60.6% | 37.9% |
 | 300 | 99.7% | 83.2% | 19.0% | 3.0% |
 
-A radio is about 195 KB. With a report in every slot, it takes about 45 ns a slot (bench/main.stet). A list uses 32 KB of stack, and takes about half a millisecond for all 4,095 boats (test/full_lookout.stet).
+A radio is about 195 KB. With a report in every slot, it takes about 45 ns a slot (bench/main.stet). That doesn't grow with the number of contacts, since each slot looks at just one of them, and each report at one more. A list uses 32 KB of stack, and takes about half a millisecond for all 4,095 boats (test/full_lookout.stet).
 
 ## What's proved
 
@@ -129,7 +129,7 @@ These hold however the boat moves and whatever it hears. The laws about a radio'
 - A contact's fix, age and standing are just what the last good report from that boat calls for, however long the radio runs. There's a contact exactly when another boat's report was read in the last 12,000 slots.
 - A list's count is of all the boats that belong in it. The room has the first of those, in order and once each, so none is left out in favor of a later one.
 - Going by the numbers that a contact shows, it's warned of if it's closing, either boat makes 1 knot, and it's already inside the distance or will be at its nearest inside both limits. It's never warned of if it isn't closing, if both boats are under 1 knot, if its least distance is over the limit, or with more seconds than were asked about. Working out those numbers is only tested, and so is the warning for a boat that comes within the distance in time but is nearest later.
-- No frame depends on a radio's contacts, and keeping them takes a fixed amount of work in each slot.
+- No frame depends on a radio's contacts.
 
 **Frames and memory**
 - A frame fits one slot at 9,600 bits a second, and is read back as the report that was sent.

@@ -2,8 +2,6 @@
 
 must not panic
 
-import arrays
-
 import ./channel { slots_per_cycle }
 import ./fix { Course, Fix }
 import ./sightings { Age }
@@ -151,7 +149,7 @@ fn Vector.facing(self, step: Vector) -> Vector {
 
 type Sine = F64 where -1.0 <= it <= 1.0
 
-const sines: [Sine; 91] = arrays.filled_by(degrees => F64(degrees).to_radians().sin())
+const sines: List<Sine> = List.filled_by(91, degrees => F64(degrees).to_radians().sin())
 
 // A step of 1 on a course. All four quarters share one table, so that the axes are exact.
 fn direction(course: Course) -> Vector {

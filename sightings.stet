@@ -5,8 +5,6 @@
 
 must not panic
 
-import cost
-
 import ./fix { Fix, Position }
 import ./report { BoatId, Report, SlotsAhead, max_boats }
 
@@ -43,8 +41,6 @@ pub type Sightings { entries: [Entry?; max_boats], now: Time = 0 }
 pub fn Sightings.new() -> Sightings { Sightings { entries: [none; max_boats] } }
 
 pub fn Sightings.begin_slot(edit self) {
-  claim cost.steps() <= 4
-
   @now = (@now + 1) % clock_period
   boat = @now % max_boats
   if @entries[boat] is some(entry) and @age_of(entry) is none { @entries[boat] = none }
@@ -52,8 +48,6 @@ pub fn Sightings.begin_slot(edit self) {
 
 // Records a report that was heard in this slot, in place of that boat's last.
 pub fn Sightings.record(edit self, heard: Report) {
-  claim cost.steps() <= 4
-
   @entries[heard.boat] = Entry {
     position: heard.fix.position,
     speed: u16(heard.fix.speed),

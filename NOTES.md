@@ -1,7 +1,7 @@
 # Notes
 
 ## Open questions about the spec
-None.
+- How often should a boat on standby report from 1 knot to under 7? The ticket only raises the pace under 1 knot, to 12 a minute. Leaving the usual 6 above that would halve a tug's reports just as it moves off, which breaks rule 5. So for now it stays at 12, or 24 while turning. The cost is that a tug which is left on standby uses twice the usual slots at those speeds.
 
 ## Rules that must always hold
 1. A boat listens for a full cycle before it first transmits.
@@ -14,6 +14,8 @@ None.
 8. A contact never looks fresher than it is. Its fix, age and standing follow from the last good report heard from that boat, however long the radio runs.
 9. No contact that calls for a warning goes uncounted, or is left out of a list in favor of a later one.
 10. The lookout changes nothing that a boat sends: the same number, seed and inputs give the frames that they did without it.
+11. A report sent on standby at under 1 knot is followed by the next in under 250 slots.
+12. A radio that's never put on standby sends the frames that it did before there was standby, given the same number, seed and inputs.
 
 ## Other rules that a user would notice
 
@@ -30,6 +32,12 @@ None.
 - The map has room for eight boats in each slot. A ninth makes the slot's owner unknown for as long as that boat announced, even if it leaves early.
 - Equally good slots are chosen between at random. The same boat number, seed and inputs always give the same frames.
 - A report that has the radio's own boat number reserves slots like any other, but never makes a contact.
+
+### Standby
+- A boat on standby reports 12 times a minute at any speed, and 24 while turning at 30° a minute or more.
+- A radio starts off standby, and only its caller changes that. Asking for what's already so changes nothing.
+- Going on or off standby is a change of pace, so all that counts is which it is when a report is sent. It doesn't bring a boat's first report forward.
+- A report doesn't say whether its boat is on standby, so a stopped boat on standby counts as under 1 knot for warnings.
 
 ### The lookout
 - Every other boat whose report is read becomes a contact, even during the first cycle, and there's room for all 4,095. Each report replaces that boat's last. Noise and damaged frames never make or refresh one.

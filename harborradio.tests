@@ -211,11 +211,12 @@ test "a boat keeps its promises however it moves, and whatever it hears" (
 }
 
 // A checksum of all that a boat sends in 20 cycles, and when, as it moves about in heavy traffic.
-fn checksum_of_a_busy_run(seed: Int) -> u32 {
+fn checksum_of_a_busy_run(seed: Int, turn_rates: [Int] = [0]) -> u32 {
   var radio = Radio.new(1, moving(90, 60), seed), rng = random.new(seed), on_air = List<u8>()
   log = run(edit radio, 20 * cycle, (edit radio_now, time, _) => {
     if time % 1000 == 0 {
-      radio_now.set_fix(Fix { ..moored_at(i32(rng.below(9000))), speed: rng.below(100) })
+      turn_rate = turn_rates[time / 1000 % turn_rates.size]
+      radio_now.set_fix(Fix { ..moored_at(i32(rng.below(9000))), speed: rng.below(100), turn_rate })
     }
 
     match rng.below(20) {
@@ -237,6 +238,12 @@ fn checksum_of_a_busy_run(seed: Int) -> u32 {
 // These were recorded before radios kept a lookout.
 test "the same number, seed and inputs give the frames that they always have" {
   expect [1, 2, 3].map(seed => checksum_of_a_busy_run(seed)) == [1858147618, 3886176216, 3437859935]
+}
+
+// These were recorded before there was standby.
+test "a boat that also turns, and is never put on standby, gives the frames that it always has" {
+  checksums = [1, 2, 3].map(seed => checksum_of_a_busy_run(seed, [0, 30, -29, 29, -30]))
+  expect checksums == [2714706280, 3328553369, 3850872582]
 }
 
 test "dropping a contact doesn't end its reservations" {

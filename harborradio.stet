@@ -97,7 +97,7 @@ pub fn Radio.next_slot(edit self) -> Frame? {
     sent = Report.decode(frame)
     sent.boat == @boat
       and sent.fix == @fix
-      and sent.next_in < slots_per_cycle / promised_rate(@fix) + window_size
+      and sent.next_in < slots_per_cycle / promised_rate(@fix, false) + window_size
   }
 
   // A slot that the boat didn't already hold is a fair choice, by its own map and position.

@@ -22,16 +22,18 @@ pub table Pace | reports_per_cycle: Int {
 
 // The rates that README.md promises. The numbers are written out, so that a slip in the constants
 // or the table above can't change the claims too.
-pub spec fn promised_rate(fix: Fix) -> Int {
-  on_course = if fix.speed < 10 { 3 } else if fix.speed < 70 { 6 } else { 12 }
+pub spec fn promised_rate(fix: Fix, is_on_standby: Bool) -> Int {
+  by_speed = if fix.speed < 10 { 3 } else if fix.speed < 70 { 6 } else { 12 }
+  on_course = if is_on_standby { 12 } else { by_speed }
   if -30 < fix.turn_rate < 30 { on_course } else { 2 * on_course }
 }
 
-pub fn Pace.of(fix: Fix) -> Pace {
-  claim result.reports_per_cycle == promised_rate(fix)
+// Standby counts at every speed, or a stopped boat's reports would halve just as it moved off.
+pub fn Pace.of(fix: Fix, is_on_standby: Bool = false) -> Pace {
+  claim result.reports_per_cycle == promised_rate(fix, is_on_standby)
 
   is_turning = fix.turn_rate.abs() >= turning_rate
-  if fix.speed >= fast_speed {
+  if is_on_standby or fix.speed >= fast_speed {
     if is_turning { :urgent } else { :brisk }
   } else if fix.speed >= underway_speed {
     if is_turning { :brisk } else { :steady }
@@ -56,10 +58,20 @@ pub fn Pace.reports_in(self, window: Window) -> Bool {
 pub proof fn more_motion_never_means_fewer_reports(calm: Fix, lively: Fix) {
   require calm.speed <= lively.speed, calm.turn_rate.abs() <= lively.turn_rate.abs()
 
-  claim Pace.of(calm).reports_per_cycle <= Pace.of(lively).reports_per_cycle
+  claim every is_on_standby: Bool {
+    Pace.of(calm, is_on_standby).reports_per_cycle
+      <= Pace.of(lively, is_on_standby).reports_per_cycle
+  }
 }
 
-// The pace does rise: getting under way, reaching 7 knots or starting a turn at least doubles it.
+// Going on standby never makes a boat report less often, however it's moving.
+pub proof fn standby_never_means_fewer_reports(fix: Fix) {
+  claim Pace.of(fix, is_on_standby: false).reports_per_cycle
+    <= Pace.of(fix, is_on_standby: true).reports_per_cycle
+}
+
+// Off standby, the pace does rise: getting under way, reaching 7 knots or starting a turn at least
+// doubles it.
 pub proof fn enough_motion_doubles_the_reports(calm: Fix, lively: Fix) {
   require calm.speed <= lively.speed, calm.turn_rate.abs() <= lively.turn_rate.abs()
   require calm.speed < 10 <= lively.speed

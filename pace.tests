@@ -20,6 +20,25 @@ test reports_per_cycle {
   511, 1023 => 24
 }
 
+fn reports_on_standby(speed: Speed, turn_rate: TurnRate) -> Int {
+  fix = Fix { position: Position { east: 0, north: 0 }, speed, turn_rate }
+  Pace.of(fix, is_on_standby: true).reports_per_cycle
+}
+
+test reports_on_standby {
+  0, 0      => 12
+  9, 29     => 12
+  9, -29    => 12
+  9, 30     => 24
+  0, -30    => 24
+  10, 0     => 12
+  69, 29    => 12
+  10, 30    => 24
+  69, -1024 => 24
+  70, 0     => 12
+  511, 1023 => 24
+}
+
 test "a pace reports in as many windows as it says, which include the idle pace's" {
   pace = each(Pace.all)
   windows = List.filled_by(windows_per_cycle, i => i).filter(window => pace.reports_in(window))

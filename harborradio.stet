@@ -44,6 +44,7 @@ type ListeningTime = Int where 0 <= it <= slots_per_cycle
 pub type Radio {
   pub readonly boat: BoatId,
   pub readonly fix: Fix,
+  pub readonly is_on_standby: Bool = false,
   map: SlotMap,
   sightings: Sightings,
   rng: Rng,
@@ -57,11 +58,12 @@ pub type Radio {
   claim if @due is some(slot) { @leases.holds(slot) }
   claim every pub method { @boat == old @boat }
   claim every pub method except [set_fix] { @fix == old @fix }
+  claim every pub method except [set_standby] { @is_on_standby == old @is_on_standby }
 
 // Boats may share a seed, since each takes its own stream of random numbers from it.
 pub fn Radio.new(boat: BoatId, fix: Fix, seed: Int) -> Radio {
   claim never allocates
-  claim result.boat == boat and result.fix == fix
+  claim result.boat == boat and result.fix == fix and not result.is_on_standby
 
   var rng = random.stream(seed, boat)
 
@@ -87,6 +89,15 @@ pub fn Radio.set_fix(edit self, fix: Fix) {
   @fix = fix
 }
 
+// Puts the boat on standby, or takes it off. On standby, it reports as often as a fast boat does,
+// even while it's stopped. Like any change of pace, that starts with the next report.
+pub fn Radio.set_standby(edit self, is_on_standby: Bool) {
+  claim never allocates
+  claim identical(self, Radio { ..old self, is_on_standby })
+
+  @is_on_standby = is_on_standby
+}
+
 // Begins the next slot, and returns the frame to send in it, or none if the boat should listen.
 pub fn Radio.next_slot(edit self) -> Frame? {
   claim never allocates
@@ -97,8 +108,11 @@ pub fn Radio.next_slot(edit self) -> Frame? {
     sent = Report.decode(frame)
     sent.boat == @boat
       and sent.fix == @fix
-      and sent.next_in < slots_per_cycle / promised_rate(@fix, false) + window_size
+      and sent.next_in < slots_per_cycle / promised_rate(@fix, @is_on_standby) + window_size
   }
+
+  // However a boat on standby is moving, it never leaves the others waiting for 250 slots.
+  claim if @is_on_standby and result is some(frame) { Report.decode(frame).next_in < 250 }
 
   // A slot that the boat didn't already hold is a fair choice, by its own map and position.
   claim if @due is some(slot) and not (old @leases).holds(slot) {
@@ -204,9 +218,9 @@ fn Radio.next_report(edit self) -> Report {
   proved require @due == @now
 
   claim @due == announced_slot(@now, result)
-  claim leases_follow(old @leases, @leases, @now, result)
+  claim leases_follow(old @leases, @leases, @now, result, Pace.of(@fix, @is_on_standby))
 
-  pace = Pace.of(@fix)
+  pace = Pace.of(@fix, @is_on_standby)
   window = @now / window_spacing
   cycles_left = @leases.spend(window, pace)
   next_window = @leases.skip_to_next(window, pace)

@@ -179,24 +179,150 @@ test "a boat speeds up from its next report, and hands the extra slots back with
   expect gaps(log, 6 * cycle, 9 * cycle).all(gap => gap > 750)
 }
 
-// The boat keeps a fix for up to about a cycle.
-data Leg { fix: Fix, tens_of_slots: u8 }
+fn on_standby(fix: Fix, seed: Int) -> Radio {
+  var radio = Radio.new(1, fix, seed)
+  radio.set_standby(true)
+  radio
+}
+
+test "a new radio is off standby, and on it reports 12 times a minute once it has listened" (
+  seed: Int,
+) {
+  var radio = Radio.new(1, moving(0), seed)
+  expect not radio.is_on_standby
+  radio.set_standby(true)
+  expect radio.is_on_standby
+
+  log = run(edit radio, 14 * cycle, (edit _, _, _) => {})
+  expect_promises_kept(log)
+  expect log[0].time < cycle + 850 and log.size > 140
+  expect log.all(sent => 151 <= sent.report.next_in <= 249)
+  for i in 120..log.size {
+    expect (log[i].time - log[i - 120].time - 24_000).abs() <= 49
+  }
+}
+
+test "a new fix leaves a boat on standby, and turning doubles its pace" (seed: Int) {
+  (turn_rate, interval) = each((29, 200), (-29, 200), (30, 100), (-30, 100))
+  fix = moving(9, turn_rate)
+  var radio = on_standby(fix, seed)
+  log = run(edit radio, 6 * cycle, (edit radio_now, time, _) => {
+    if time % 40 == 0 {
+      radio_now.set_fix(Fix { ..fix, position: Position { east: i32(time / 40), north: 0 } })
+    }
+
+    expect radio_now.is_on_standby
+  })
+
+  expect_promises_kept(log)
+  expect log.all(sent => (sent.report.next_in - interval).abs() <= 49)
+}
+
+test "standby starts with the report that's already announced" (seed: Int) {
+  var radio = Radio.new(1, moving(0), seed)
+  before = run(edit radio, 12 * cycle, (edit _, _, _) => {})
+  expect before.all(sent => 751 <= sent.report.next_in <= 849)
+
+  // Time 0 is the slot after this report.
+  last = radio.run_to_report()
+  after = run(edit radio, 10 * cycle, (edit radio_now, time, _) => {
+    if time == 0 { radio_now.set_standby(true) }
+  })
+
+  expect last.next_in >= 751 and after[0].time == last.next_in - 1
+  for i in 1..after.size { expect 151 <= after[i].time - after[i - 1].time <= 249 }
+}
+
+test "a boat that's taken off standby uses each extra slot once more, to give it up" (seed: Int) {
+  off_at = 10 * cycle
+  var radio = on_standby(moving(0), seed), extras = List<Slot>(), released = List<Slot>()
+  start = radio.now
+  log = run(edit radio, off_at + 4 * cycle, (edit radio_now, time, _) => {
+    if time != off_at - 1 { return }
+    radio_now.set_standby(false)
+    for window, lease in radio_now.leases.by_window {
+      if window % 8 != 0 and lease is :held(place, _) { extras.push(slot_at(window, place)) }
+    }
+  })
+
+  expect not radio.is_on_standby
+  expect_promises_kept(log)
+  for sent in log {
+    slot = (start + 1 + sent.time) % cycle
+    if sent.time < off_at or slot % 800 < 50 { continue }
+    expect sent.report.cycles_left == 0
+    released.push(slot)
+  }
+
+  expect released.sorted() == extras
+  last = log.last_where(sent => sent.time < off_at) else panic("it reported on standby")
+  settled = gaps(log, last.time + cycle + 1, off_at + 4 * cycle)
+  expect settled.size >= 8 and settled.all(gap => 751 <= gap <= 849)
+}
+
+test "a boat on standby doesn't report less often as it moves off" (seed: Int) {
+  speed = each(10, 69, 70)
+  var radio = on_standby(moving(0), seed)
+  log = run(edit radio, 6 * cycle, (edit radio_now, time, _) => {
+    if time == 3 * cycle { radio_now.set_fix(moving(speed)) }
+  })
+
+  expect_promises_kept(log)
+  expect log.all(sent => 151 <= sent.report.next_in <= 249)
+}
+
+test "asking for what's already so changes no frame" (seed: Int) {
+  var once = Radio.new(1, moving(0), seed), twice = Radio.new(1, moving(0), seed)
+  expected = run(edit once, 6 * cycle, (edit radio_now, time, _) => {
+    if time == 3 * cycle { radio_now.set_standby(true) }
+  })
+
+  expect expected == run(edit twice, 6 * cycle, (edit radio_now, time, _) => {
+    radio_now.set_standby(time >= 3 * cycle)
+    if time == 3 * cycle { radio_now.set_standby(true) }
+  })
+}
+
+test "going on standby and off again between two reports changes no frame" (seed: Int) {
+  var radio = Radio.new(1, moving(0), seed), reported_at: Int? = none
+  log = run(edit radio, 6 * cycle, (edit radio_now, time, is_listening) => {
+    if not is_listening { reported_at = time }
+    if reported_at == time - 1 { radio_now.set_standby(true) }
+    if reported_at == time - 750 { radio_now.set_standby(false) }
+  })
+
+  expect log == run_alone(seed, 6)
+}
+
+test "at 10 knots, standby changes no frame" (seed: Int) {
+  fix = moving(100, each(0, 30))
+  var radio = on_standby(fix, seed)
+  expect run(edit radio, 10 * cycle, (edit _, _, _) => {}) == run_alone(seed, 10, fix)
+}
+
+// The boat keeps a fix, and stays on or off standby, for up to about a cycle.
+data Leg { fix: Fix, is_on_standby: Bool, tens_of_slots: u8 }
 type Voyage = List<Leg> where it.size <= 24
 
 test "a boat keeps its promises however it moves, and whatever it hears" (
   voyage: Voyage,
   seed: Int,
 ) {
-  var changes = Map<Int, Fix>(), end = cycle
+  var changes = Map<Int, Leg>(), end = cycle
   for leg in voyage {
-    changes[end] = leg.fix
+    changes[end] = leg
     end += 10 * Int(leg.tens_of_slots)
   }
 
   var radio = Radio.new(1, moving(90, 60), seed), rng = random.new(seed)
   traffic = 1 + rng.below(8)
-  log = run(edit radio, end + 2 * cycle, (edit radio_now, time, _) => {
-    if changes.get(time) is some(fix) { radio_now.set_fix(fix) }
+  var sent_on_standby = Set<Int>()
+  log = run(edit radio, end + 2 * cycle, (edit radio_now, time, is_listening) => {
+    if radio_now.is_on_standby and not is_listening { sent_on_standby.add(time) }
+    if changes.get(time) is some(leg) {
+      radio_now.set_fix(leg.fix)
+      radio_now.set_standby(leg.is_on_standby)
+    }
 
     // This includes the boat's own number, and frames that come while it's transmitting.
     match rng.below(traffic) {
@@ -208,6 +334,7 @@ test "a boat keeps its promises however it moves, and whatever it hears" (
 
   expect_promises_kept(log)
   expect log.all(sent => 50 < sent.report.next_in < 850)
+  expect log.all(sent => sent.report.next_in < 250 or not sent_on_standby.has(sent.time))
 }
 
 // A checksum of all that a boat sends in 20 cycles, and when, as it moves about in heavy traffic.

@@ -49,6 +49,7 @@ fn LoggedRadio.feed(edit self, inputs: [Input]) {
       :heard(bytes) => @hear(bytes)
       :noise => @hear_noise()
       :moved(fix) => @radio.set_fix(fix)
+      :standby(is_on) => @radio.set_standby(is_on)
     }
   }
 }

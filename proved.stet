@@ -3,7 +3,7 @@
 
 part of harborradio
 
-type Input = heard(List<u8>) | noise | moved(Fix)
+type Input = heard(List<u8>) | noise | moved(Fix) | standby(Bool)
 
 // One slot's inputs, which come before the next slot begins.
 type Inputs = List<Input>
@@ -17,6 +17,7 @@ fn feed(edit radio: Radio, inputs: [Input]) {
       :heard(bytes) => _ = radio.hear(bytes) catch _ { continue }
       :noise => radio.hear_noise()
       :moved(fix) => radio.set_fix(fix)
+      :standby(is_on) => radio.set_standby(is_on)
     }
   }
 }
@@ -117,10 +118,10 @@ spec fn Radio.is_bound_by(self, slot: Slot, cycles_left: Int) -> Bool {
   }
 }
 
-// A boat doesn't crowd the channel. Once it has gone a cycle without reporting a fix that calls for
-// more than the calm pace, its reports are as far apart as that pace's, to within a window. With
-// `next_slot`'s upper limit on that gap, this means that a boat reports more often at each pace
-// than it does once it has settled to the one below.
+// A boat doesn't crowd the channel. Once it has gone a cycle without a report whose fix or standby
+// calls for more than the calm pace, its reports are as far apart as that pace's, to within a
+// window. With `next_slot`'s upper limit on that gap, this means that a boat reports more often at
+// each pace than it does once it has settled to the one below.
 fn slows_down_within_a_cycle(
   boat: BoatId,
   fix: Fix,
@@ -141,10 +142,10 @@ fn slows_down_within_a_cycle(
     spec before = radio
     frame = begin_slot(edit radio) else continue
     sent = Report.decode(frame)
-    pace = Pace.of(sent.fix)
+    pace = Pace.of(sent.fix, radio.is_on_standby)
     spec slack = settled_at - time - 1
     if pace.reports_per_cycle > calm.reports_per_cycle { settled_at = time + slots_per_cycle + 1 }
-    proof extras_run_out(before.leases, radio.leases, radio.now, sent, calm, slack)
+    proof extras_run_out(before.leases, radio.leases, radio.now, sent, pace, calm, slack)
     if time >= settled_at and sent.next_in <= calm.interval() - window_size { return false }
   }
 

@@ -62,6 +62,7 @@ fn never_looks_fresher_than_it_is(
       }
       :given(:noise) => radio.hear_noise()
       :given(:moved(to)) => radio.set_fix(to)
+      :given(:standby(is_on)) => radio.set_standby(is_on)
     }
   }
 
@@ -95,6 +96,10 @@ fn contacts_change_no_frame(edit one: Radio, edit other: Radio, event: Event) ->
     :given(:moved(to)) => {
       one.set_fix(to)
       other.set_fix(to)
+    }
+    :given(:standby(is_on)) => {
+      one.set_standby(is_on)
+      other.set_standby(is_on)
     }
   }
 

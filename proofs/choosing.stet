@@ -81,7 +81,13 @@ proof fn reporting_stays_on_course(
   spec is_watched = radio.now / window_spacing == watched
 
   require is_on_course(before, time, watched, outlook, last)
-  require leases_follow(before, radio.leases, radio.now, sent)
+  require leases_follow(
+    before,
+    radio.leases,
+    radio.now,
+    sent,
+    Pace.of(sent.fix, radio.is_on_standby),
+  )
   require before.holds(due)
     or is_fair_choice(
       radio.map,

@@ -5,12 +5,14 @@ part of harborradio
 // This is `next_slot`, with the facts about it that the laws need.
 fn begin_slot(edit radio: Radio) -> Frame? {
   claim radio.now == (old radio.now + 1) % slots_per_cycle and radio.fix == old radio.fix
+  claim radio.is_on_standby == old radio.is_on_standby
   claim (result is not none) == (old radio.due == radio.now)
   claim if result is some(frame) {
     sent = Report.decode(frame)
+    pace = Pace.of(sent.fix, radio.is_on_standby)
     sent.fix == radio.fix
       and radio.due == announced_slot(radio.now, sent)
-      and leases_follow(old radio.leases, radio.leases, radio.now, sent)
+      and leases_follow(old radio.leases, radio.leases, radio.now, sent, pace)
   }
 
   claim if result is none and old radio.due is none and radio.due is some(due) {
@@ -29,9 +31,8 @@ fn begin_slot(edit radio: Radio) -> Frame? {
 
 spec fn announced_slot(slot: Slot, sent: Report) -> Slot { (slot + sent.next_in) % slots_per_cycle }
 
-// How the leases change when a boat sends a report in a slot.
-spec fn leases_follow(before: Leases, after: Leases, slot: Slot, sent: Report) -> Bool {
-  pace = Pace.of(sent.fix)
+// How the leases change when a boat sends a report in a slot, at a pace.
+spec fn leases_follow(before: Leases, after: Leases, slot: Slot, sent: Report, pace: Pace) -> Bool {
   current = slot / window_spacing
   next = announced_slot(slot, sent) / window_spacing
   end = if next == 0 { windows_per_cycle } else { next }
@@ -70,13 +71,14 @@ proof fn extras_run_out(
   after: Leases,
   slot: Slot,
   sent: Report,
+  pace: Pace,
   calm: Pace,
   slack: Int,
 ) {
-  require before.holds(slot), leases_follow(before, after, slot, sent)
+  require before.holds(slot), leases_follow(before, after, slot, sent, pace)
   require extras_end(before, calm, slot, slack)
 
-  spec is_calm = Pace.of(sent.fix).reports_per_cycle <= calm.reports_per_cycle
+  spec is_calm = pace.reports_per_cycle <= calm.reports_per_cycle
   spec next = announced_slot(slot, sent)
 
   claim extras_end(

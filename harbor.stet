@@ -55,6 +55,12 @@ pub fn Harbor.set_fix(edit self, boat: BoatId, fix: Fix) {
   @radios[boat].set_fix(fix)
 }
 
+pub fn Harbor.set_standby(edit self, boat: BoatId, is_on_standby: Bool) {
+  require boat < @radios.size
+
+  @radios[boat].set_standby(is_on_standby)
+}
+
 // Runs one slot, and calls `observe` for each report in it and each other boat within its range.
 pub fn Harbor.next_slot(edit self, observe: fn(Delivery)) {
   @on_air.clear()

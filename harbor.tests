@@ -1,6 +1,6 @@
 import random
 
-import ./harborradio { Report }
+import ./harborradio { Report, Warning }
 
 const cycle = 2400
 
@@ -107,6 +107,38 @@ test "with half again as many reports as slots, close boats still hear each othe
   _ = harbor.run(10)
   close = harbor.run(2, meters: 2000.0)
   expect close.received > 10_000 and close.lost * 100 < close.received
+}
+
+// Runs the harbor, and returns how many reports each boat sent. No boat may have a warning.
+fn Harbor.run_without_warnings(edit self, cycles: Int) -> List<Int> {
+  var reports = List.filled(@radios.size, 0), room: [Warning?; 1] = [none]
+  for _ in 0..cycles * cycle {
+    @next_slot(_ => {})
+    for sent in @on_air {
+      reports[sent.boat] += 1
+      for radio in @radios { expect radio.warnings(100, 300, edit room) == 0 }
+    }
+  }
+
+  reports
+}
+
+test "a tug on standby reports four times as often as a stopped one, and neither has a warning" {
+  var harbor = Harbor.new(30_000, each(0..5))
+  stopped = harbor.launch(fix_at(0))
+  waiting = harbor.launch(Fix { ..fix_at(50, speed: 9), course: 270 })
+  harbor.set_standby(waiting, true)
+  expect harbor.radios.map(radio => radio.is_on_standby) == [false, true]
+  expect harbor.run_without_warnings(2).all(reports => reports > 0)
+
+  on_standby = harbor.run_without_warnings(10)
+  expect 29 <= on_standby[stopped] <= 31 and 119 <= on_standby[waiting] <= 121
+  expect harbor.radios[stopped].contact(waiting)?.is_closing == true
+  expect harbor.radios[waiting].contact(stopped)?.is_closing == true
+
+  harbor.set_standby(waiting, false)
+  _ = harbor.run_without_warnings(2)
+  expect harbor.run_without_warnings(10).all(reports => 29 <= reports <= 31)
 }
 
 // The plain version runs radios of its own, and works out the channel for one listener at a time.

@@ -1,5 +1,6 @@
 // Runs the largest fleet that boat numbers allow, all in range of each other and at the quickest
-// pace. That's 41 reports for each slot, and every boat still has to keep its promises.
+// pace, which half of them reach by standing by. That's 41 reports for each slot, and every boat
+// still has to keep its promises.
 
 import random
 
@@ -14,9 +15,11 @@ data BrokenPromise { boat: Int, time: Int }
 
 fn main() {
   var harbor = Harbor.new(30_000, 1), rng = random.new(1)
-  for _ in 0..boats {
+  for number in 0..boats {
+    is_on_standby = number % 2 == 1
     position = Position { east: i32(rng.below(20_000)), north: i32(rng.below(20_000)) }
-    _ = harbor.launch(Fix { position, speed: 90, turn_rate: 60 })
+    boat = harbor.launch(Fix { position, speed: if is_on_standby { 0 } else { 90 }, turn_rate: 60 })
+    harbor.set_standby(boat, is_on_standby)
   }
 
   var next_due = Map<Int, Int>(), cycles_left = Map<(Int, Int), Int>()
@@ -34,7 +37,8 @@ fn main() {
 
       is_overdue = cycles_left.get((boat, time - slots_per_cycle)) is some(before)
         and report.cycles_left >= before
-      if is_overdue or not is_on_time { fail BrokenPromise { boat, time } }
+      is_slow = report.next_in >= 150
+      if is_overdue or is_slow or not is_on_time { fail BrokenPromise { boat, time } }
       next_due[boat] = time + report.next_in
       cycles_left[(boat, time)] = report.cycles_left
     }

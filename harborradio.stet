@@ -218,6 +218,7 @@ fn Radio.next_report(edit self) -> Report {
   proved require @due == @now
 
   claim @due == announced_slot(@now, result)
+  claim result.next_in < slots_per_cycle / promised_rate(@fix, @is_on_standby) + window_size
   claim leases_follow(old @leases, @leases, @now, result, Pace.of(@fix, @is_on_standby))
 
   pace = Pace.of(@fix, @is_on_standby)

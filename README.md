@@ -37,13 +37,16 @@ fn pass_on(frame: [u8], edit radio: Radio) {
 |-|-|
 | `Radio.new(boat, fix, seed)` | Switches a radio on. Each boat needs its own number, from 0 to 4095. |
 | `set_fix(fix)` | Updates the position in meters, the speed in tenths of a knot, the course and the rate of turn. |
+| `set_standby(is_on_standby)` | Puts the boat on standby, or takes it off. The field `is_on_standby` says which it is. |
 | `next_slot()` | Begins a slot, and returns the frame to send in it, if any. |
 | `hear(bytes)` | Takes in a frame and returns its report, or fails if it's damaged. |
 | `hear_noise()` | Records a signal that gave no frame. |
 
 The radio tells time by counting calls, so never skip one. For a slot that you missed, call `next_slot`, drop any frame, and call `hear_noise`. A missed slot still counts toward the first cycle of listening, so create the radio once your receiver is working.
 
-For a whole fleet, use `Harbor` in `tugs/harborradio/harbor`, which models range and collisions. demo/main.stet uses it to follow one tug through a job, to warn two tugs on crossing courses, and then to crowd the harbor:
+A stopped tug that's about to move can go on standby, so that it isn't taken for moored. That starts with its next report, which can be 21 seconds away, so ask ahead of time. It stays on standby until you take it off, even once it's under way.
+
+For a whole fleet, use `Harbor` in `tugs/harborradio/harbor`, which models range and collisions, and has `set_fix` and `set_standby` for each boat. demo/main.stet uses it to follow one tug through a job, to warn two tugs on crossing courses, and then to crowd the harbor:
 
     stet build demo/main.stet -o tmp/demo && tmp/demo
 
@@ -79,7 +82,7 @@ fn main() {
 |-|-|
 | `contact(boat)` | That boat's `Contact`, or none. |
 | `contacts(edit room)` | The contacts, nearest first. |
-| `warnings(meters, seconds, edit room)` | The contacts that are closing, and are or will be within that distance within that time, soonest first. Each `Warning` has its `contact`, and the `seconds` until it's within the distance. There's none when both boats are under 1 knot. |
+| `warnings(meters, seconds, edit room)` | The contacts that are closing, and are or will be within that distance within that time, soonest first. Each `Warning` has its `contact`, and the `seconds` until it's within the distance. There's none when both boats are under 1 knot, even on standby. |
 
 | A contact's | Is |
 |-|-|
@@ -94,7 +97,7 @@ Answers are rounded to whole meters and seconds, and ties in a list go to the lo
 ## The channel
 
 - A cycle is one minute, of 2,400 slots. A report is 16 bytes with its checksum, laid out as report.stet describes. Boats have to agree on when slots begin, but not on their numbers.
-- A boat reports 3 times a minute under 1 knot, 6 times under 7 knots, and otherwise 12 times. Turning at 30° a minute or more doubles that.
+- A boat reports 3 times a minute under 1 knot, 6 times under 7 knots, and otherwise 12 times. On standby it reports 12 times at any speed, so it doesn't report less as it moves off. Turning at 30° a minute or more doubles any of those. A report doesn't say whether its boat is on standby.
 - Each report's slot is chosen in a window of 50, and kept for a random 3 to 8 cycles. The report says how many of those are left, and how many slots ahead the boat's next report is.
 - A window with no free slot gives up its farthest known owner's, and a slot that boats share is as far as the nearest of them. So as a harbor fills, boats lose their distant neighbors first. These are the demo's shares of reports that arrive, where 100 boats use every slot:
 
@@ -108,7 +111,7 @@ A radio is about 195 KB. With a report in every slot, it takes about 45 ns a slo
 
 ## What's proved
 
-These hold however the boat moves and whatever it hears. The laws about a radio's whole life are in proved.stet, logged.stet and watching.stet.
+These hold however the boat moves, whenever it goes on or off standby, and whatever it hears. The laws about a radio's whole life are in proved.stet, logged.stet and watching.stet.
 
 **When a boat transmits**
 - It's silent for its first full cycle, and sends its first report within 850 slots after that.
@@ -122,7 +125,9 @@ These hold however the boat moves and whatever it hears. The laws about a radio'
 - A reserved slot's known owner is the nearest of all the boats that have it reserved. Each distance is exact, from where that boat was last heard to where this one is now.
 
 **How often it reports**
-- The paces and their thresholds are those above. More speed or a harder turn never gives a slower pace, and crossing a threshold at least doubles it.
+- The paces and their thresholds are those above. More speed or a harder turn never gives a slower pace, on standby or off, and nor does going on standby. Off standby, crossing a threshold at least doubles it.
+- A report that's sent on standby is followed by the next in under 250 slots.
+- A radio starts off standby. Only `set_standby` changes that, and it changes nothing else in the radio.
 - The next report is never 50 slots or more later than the pace calls for. Nor is it that much sooner, once more than a cycle has passed since the boat last reported at a quicker pace.
 
 **The lookout**
@@ -134,7 +139,7 @@ These hold however the boat moves and whatever it hears. The laws about a radio'
 **Frames and memory**
 - A frame fits one slot at 9,600 bits a second, and is read back as the report that was sent.
 - A frame is refused if it has the wrong size, or if any one of its bytes has changed.
-- A radio never panics, and none of its eight calls allocates.
+- A radio never panics, and none of its nine calls allocates.
 
 ### Where the proofs stop
 - They're about one radio and what it's given. A boat that it never heard may be using a slot that it thinks free, and an owner may have moved since it was heard. The caller has to call `next_slot` once in every slot.
@@ -146,8 +151,9 @@ These hold however the boat moves and whatever it hears. The laws about a radio'
 
 - A sample frame is refused with any two of its bits flipped, and an impossible field is refused under a good checksum. No checksum catches all damage.
 - A frame has the layout that report.stet describes.
-- Three long runs give the very frames that they did before radios kept a lookout.
+- Three long runs give the very frames that they did before radios kept a lookout, and three more, with turns, give those from before there was standby.
+- Standby changes no frame at 10 knots, or if it's put on and taken off again between two reports.
 - Estimates, distances, times and whether a boat is closing, against a plain version with 200-bit numbers. The code uses floats, and treats a gap of under a ten-trillionth of the distance as none. So a boat that close to its nearest point isn't closing, and one that dips only that far inside a warning's distance is timed as just touching it.
 - A slot is kept for 3 to 8 cycles, expiries are staggered, and equally good slots are chosen evenly.
 - Clashes break up after a cold start and when two fleets meet, and close boats still hear each other in an overloaded harbor. Those depend on chance, and on the simulated channel.
-- The simulated harbor itself, against a plain version of the channel, and with up to 4,096 boats. It checks at run time that each frame which a radio made can be read, and that `set_fix` names a boat that was launched.
+- The simulated harbor itself, against a plain version of the channel, and with up to 4,096 boats. It checks at run time that each frame which a radio made can be read, and that `set_fix` and `set_standby` name a boat that was launched.

@@ -59,6 +59,7 @@ pub fn Leases.skip_to_next(edit self, current: Window, pace: Pace) -> Window {
   }
 
   for window in current + 1..windows_per_cycle {
+    // Every pace reports in each eighth window, so the search never passes one.
     invariant window <= current - current % 8 + 8
 
     if pace.reports_in(window) or @by_window[window] is :held(_, _) { return window }

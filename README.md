@@ -119,41 +119,45 @@ These hold however the boat moves, whenever it goes on or off standby, and whate
 - Each report has the boat's number and latest fix, and the next one comes exactly in the slot that it announces.
 
 **Which slot it takes**
-- After announcing cycles left in a slot, it keeps that slot for the next cycle, though it may then give it up early. When it chooses a new one, it takes an occupied slot only if the window has no free one, and then no known owner there is farther away. The slot that it has just vacated doesn't count as part of the window.
-- That's judged by a log of all that the radio was given to hear (signals.stet), which its map is proved always to match. It includes what came while the boat first listened or was transmitting, and reports with its own number.
-- A slot is thought free just when no boat has it reserved, by the last word that was heard from each, and there was no noise or damaged frame in it a cycle before. So no reservation is overlooked, and none outlasts its expiry.
-- A reserved slot's known owner is the nearest of all the boats that have it reserved. Each distance is exact, from where that boat was last heard to where this one is now.
+- If it announces that it's keeping a slot, it uses that slot in the next cycle. It may then give it up early.
+- It takes an occupied slot only if the window has no free one, and then no slot there has a farther known owner. The exception is the slot that it has just given up, which it won't take in the next cycle even if that's the only free one.
+- It counts a slot as free exactly when no boat that it heard still has it reserved, and there was no noise or damaged frame in it a cycle before. Everything that the radio was given to hear counts, from the moment that it was switched on (signals.stet).
+- A slot's known owner is the nearest of the boats that have it reserved, measured from where each was last heard to where this boat is now.
 
 **How often it reports**
-- The paces and their thresholds are those above. More speed or a harder turn never gives a slower pace, on standby or off, and nor does going on standby. Off standby, crossing a threshold at least doubles it.
+- The paces and their thresholds are those above. More speed or a harder turn never gives a slower pace, on standby or off, and nor does going on standby. For a boat that isn't on standby, reaching 1 knot, 7 knots or 30° a minute at least doubles it.
+- The gap after a report is within 49 slots of what the pace calls for, such as 751 to 849 at 3 a minute. It may be shorter for a cycle after the boat's last report at a quicker pace.
 - A report that's sent on standby is followed by the next in under 250 slots.
-- A radio starts off standby. Only `set_standby` changes that, and it changes nothing else in the radio.
-- The next report is never 50 slots or more later than the pace calls for. Nor is it that much sooner, once more than a cycle has passed since the boat last reported at a quicker pace.
+- A new radio isn't on standby. Only `set_standby` changes that, and it changes nothing else in the radio.
 
 **The lookout**
 - A contact's fix, age and standing are just what the last good report from that boat calls for, however long the radio runs. There's a contact exactly when another boat's report was read in the last 12,000 slots.
-- A list's count is of all the boats that belong in it. The room has the first of those, in order and once each, so none is left out in favor of a later one.
-- Going by the numbers that a contact shows, it's warned of if it's closing, either boat makes 1 knot, and it's already inside the distance or will be at its nearest inside both limits. It's never warned of if it isn't closing, if both boats are under 1 knot, if its least distance is over the limit, or with more seconds than were asked about. Working out those numbers is only tested, and so is the warning for a boat that comes within the distance in time but is nearest later.
+- A list's count is of all the boats that belong in it. The room has the first of those, once each, in order of the meters or seconds shown.
+- A closing contact is warned of if either boat makes at least 1 knot, and its `distance` is under your distance, or its `least_distance` and `seconds_to_least` are both under your limits.
+- There's never a warning for a contact that isn't closing, or whose `least_distance` is over your distance, or when both boats are under 1 knot. No warning shows more seconds than you asked about.
 - No frame depends on a radio's contacts.
+
+These rules take the lookout's numbers as given. **It's only tested that distances, times and `is_closing` are right,** and that includes a warning's `seconds`. So it's also only tested that the first warning is really the soonest, that none comes too early, and that you're warned of a boat which comes within your distance in time but is nearest later.
 
 **Frames and memory**
 - A frame fits one slot at 9,600 bits a second, and is read back as the report that was sent.
-- A frame is refused if it has the wrong size, or if any one of its bytes has changed.
-- A radio never panics, and none of its nine calls allocates.
+- A frame is refused if it has the wrong size, or if just one of its bytes has changed. Wider damage could get past the checksum.
+- A radio never panics, and none of its nine calls allocates. But your own code panics if it builds a `Fix` outside the ranges in fix.stet, such as one with a course of 360.
 
 ### Where the proofs stop
 - They're about one radio and what it's given. A boat that it never heard may be using a slot that it thinks free, and an owner may have moved since it was heard. The caller has to call `next_slot` once in every slot.
+- A contact's age is the time since its report was heard. The fix in that report may be older, if the other boat hasn't kept it up to date.
 - If more than eight boats have reserved one slot at once, it may count as occupied by an unknown owner, until the extra boats' announced expiry. So it may be passed over, but it's never wrongly thought free, or farther than it is.
 - A slot is judged when it's chosen, which is in the report before, or for the first report, just before its window opens. What's heard after that doesn't move it.
 - They assume the claims of Stet's own libraries, which supply the checksum and the random numbers. The compiler checks allocation in this package's native build, and not in an importer's.
 
 ## What's only tested
 
-- A sample frame is refused with any two of its bits flipped, and an impossible field is refused under a good checksum. No checksum catches all damage.
+- A sample frame is refused with any two of its bits flipped, and an impossible field is refused under a good checksum.
 - A frame has the layout that report.stet describes.
 - Three long runs give the very frames that they did before radios kept a lookout, and three more, with turns, give those from before there was standby.
 - Standby changes no frame at 10 knots, or if it's put on and taken off again between two reports.
 - Estimates, distances, times and whether a boat is closing, against a plain version with 200-bit numbers. The code uses floats, and treats a gap of under a ten-trillionth of the distance as none. So a boat that close to its nearest point isn't closing, and one that dips only that far inside a warning's distance is timed as just touching it.
-- A slot is kept for 3 to 8 cycles, expiries are staggered, and equally good slots are chosen evenly.
+- A window has all of its 50 slots to choose from, a slot is kept for 3 to 8 cycles, expiries are staggered, and equally good slots are chosen evenly.
 - Clashes break up after a cold start and when two fleets meet, and close boats still hear each other in an overloaded harbor. Those depend on chance, and on the simulated channel.
 - The simulated harbor itself, against a plain version of the channel, and with up to 4,096 boats. It checks at run time that each frame which a radio made can be read, and that `set_fix` and `set_standby` name a boat that was launched.

@@ -1,7 +1,7 @@
 # Notes
 
 ## Open questions about the spec
-- How often should a boat on standby report from 1 knot to under 7? The ticket only raises the pace under 1 knot, to 12 a minute. Leaving the usual 6 above that would halve a tug's reports just as it moves off, which breaks rule 5. So for now it stays at 12, or 24 while turning. The cost is that a tug which is left on standby uses twice the usual slots at those speeds.
+None.
 
 ## Rules that must always hold
 1. A boat listens for a full cycle before it first transmits.

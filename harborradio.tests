@@ -338,7 +338,7 @@ test "a boat keeps its promises however it moves, and whatever it hears" (
 }
 
 // A checksum of all that a boat sends in 20 cycles, and when, as it moves about in heavy traffic.
-fn checksum_of_a_busy_run(seed: Int, turn_rates: [Int] = [0]) -> u32 {
+fn checksum_of_a_busy_run(seed: Int, turn_rates: [Int] = [0], has_noise: Bool = true) -> u32 {
   var radio = Radio.new(1, moving(90, 60), seed), rng = random.new(seed), on_air = List<u8>()
   log = run(edit radio, 20 * cycle, (edit radio_now, time, _) => {
     if time % 1000 == 0 {
@@ -347,6 +347,7 @@ fn checksum_of_a_busy_run(seed: Int, turn_rates: [Int] = [0]) -> u32 {
     }
 
     match rng.below(20) {
+      0 | 1 if not has_noise => {}
       0 => radio_now.hear_noise()
       1 => expect radio_now.hear("static") fails :wrong_size
       // Each boat is heard seldom, so that some hold slots for minutes after their last report.
@@ -371,6 +372,14 @@ test "the same number, seed and inputs give the frames that they always have" {
 test "a boat that also turns, and is never put on standby, gives the frames that it always has" {
   checksums = [1, 2, 3].map(seed => checksum_of_a_busy_run(seed, [0, 30, -29, 29, -30]))
   expect checksums == [2714706280, 3328553369, 3850872582]
+}
+
+test "a radio that's given no noise or damaged frame gives the frames that it always has" {
+  straight = [1, 2, 3].map(seed => checksum_of_a_busy_run(seed, has_noise: false))
+  turning =
+    [1, 2, 3].map(seed => checksum_of_a_busy_run(seed, [0, 30, -29, 29, -30], has_noise: false))
+  expect straight == [1216192206, 2704642798, 848424228]
+  expect turning == [3076175546, 100802321, 416769664]
 }
 
 test "dropping a contact doesn't end its reservations" {

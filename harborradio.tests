@@ -95,6 +95,58 @@ test "on a full channel, a boat takes the slots of the farthest boats, and still
   expect log.all(sent => sent.time % 25 == 24)
 }
 
+// Returns the times of a boat's first three reports. `give` is called in each slot where it
+// listens.
+fn first_three_times(seed: Int, give: fn(edit Radio, Int)) -> List<Int> {
+  var radio = Radio.new(1, moored_at(0), seed)
+  log = run(edit radio, 3 * cycle, (edit radio_now, time, is_listening) => {
+    if is_listening { give(edit radio_now, time) }
+  })
+
+  log[..3].map(sent => sent.time)
+}
+
+test "a quiet slot is taken before a noisy one, and a noisy one before any boat's" (seed: Int) {
+  (east, is_damaged, has_quiet_slots) = (each(50, 9000), each(false, true), each(false, true))
+  times = first_three_times(seed, (edit radio, time) => {
+    if has_quiet_slots and time % 10 == 0 { return }
+    if time % 2 == 1 {
+      _ = radio.hear(frame_from(8, east, 2))
+    } else if is_damaged {
+      expect radio.hear("static") fails :wrong_size
+    } else {
+      radio.hear_noise()
+    }
+  })
+
+  expect times.all(time => time % (if has_quiet_slots { 10 } else { 2 }) == 0)
+}
+
+test "noise in a near boat's slot doesn't free it" (seed: Int) {
+  times = first_three_times(seed, (edit radio, time) => {
+    if time % 2 == 1 {
+      _ = radio.hear(frame_from(8, 50, 2))
+      radio.hear_noise()
+    } else {
+      _ = radio.hear(frame_from(9, 9000, 2))
+    }
+  })
+
+  expect times.all(time => time % 2 == 0)
+}
+
+test "a slot with a ninth boat is taken after even a near boat's" (seed: Int) {
+  times = first_three_times(seed, (edit radio, time) => {
+    if time % 2 == 1 {
+      _ = radio.hear(frame_from(8, 50, 2))
+    } else {
+      for boat in 9..18 { _ = radio.hear(frame_from(boat, 9000, 2)) }
+    }
+  })
+
+  expect times.all(time => time % 2 == 1)
+}
+
 test "a slot whose reservation ran out while the boat first listened is free" (seed: Int) {
   var radio = Radio.new(1, moored_at(0), seed)
   log = run(edit radio, cycle + 851, (edit radio_now, time, _) => {

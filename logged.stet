@@ -68,6 +68,19 @@ spec fn LoggedRadio.outlook(self) -> Outlook {
 // keep the slot that it said it would keep, and otherwise no slot in the window may be a better
 // choice, apart from one that it has just vacated.
 spec fn Outlook.justifies(self, at: Int, last: Use?) -> Bool {
+  // However slots are ranked, nothing justifies moving onto another boat while the window has a
+  // slot to spare.
+  claim every victim: BoatId {
+    if result and signals.has_reserved(@signals, victim, at) {
+      every place in 0..window_size {
+        other = at - at % window_spacing + place
+        (last is some(use) and (use.cycles_left > 0 or other == use.time + slots_per_cycle))
+          or not signals.is_free(@signals, other)
+          or signals.is_overcrowded(@signals, other)
+      }
+    }
+  }
+
   opens = at - at % window_spacing
   if last is some(use) and use.cycles_left > 0 { return at == use.time + slots_per_cycle }
   at < opens + window_size and every rival in opens..opens + window_size {
@@ -75,14 +88,16 @@ spec fn Outlook.justifies(self, at: Int, last: Use?) -> Bool {
   }
 }
 
-// A free slot is better than any other. One that boats have reserved is better than one with only
-// noise, or with a boat that's nearer than all of those. An overcrowded slot can always be passed
+// A free slot is better than a reserved one, and best if it was quiet. A reserved slot is better
+// than one with a boat that's nearer than all of its own. An overcrowded slot can always be passed
 // over.
 spec fn Outlook.prefers(self, rival: Int, taken: Int) -> Bool {
-  if signals.is_free(@signals, taken) or signals.is_overcrowded(@signals, rival) { return false }
-  if signals.is_free(@signals, rival) { return true }
-  if not signals.has_owner(@signals, rival) { return false }
-  not signals.has_owner(@signals, taken) or any harmed: BoatId {
+  if signals.is_overcrowded(@signals, rival) { return false }
+  if signals.is_free(@signals, taken) {
+    return signals.follows_noise(@signals, taken) and signals.is_free_and_quiet(@signals, rival)
+  }
+
+  signals.is_free(@signals, rival) or any harmed: BoatId {
     signals.has_reserved(@signals, harmed, taken) and every spared: BoatId {
       if signals.has_reserved(@signals, spared, rival) {
         signals.squared_distance(@signals, harmed, @here)

@@ -40,10 +40,6 @@ pub spec fn has_reserved(log: [Signal], boat: Int, at: Int) -> Bool {
   has_reserved(log[..log.size - 1], boat, at)
 }
 
-pub spec fn has_owner(log: [Signal], at: Int) -> Bool {
-  any boat: BoatId { has_reserved(log, boat, at) }
-}
-
 // Whether something that couldn't be read was heard a cycle before.
 pub spec fn follows_noise(log: [Signal], at: Int) -> Bool {
   any signal in log {
@@ -51,8 +47,13 @@ pub spec fn follows_noise(log: [Signal], at: Int) -> Bool {
   }
 }
 
+// Only a reservation occupies a slot, so one that had noise is still free.
 pub spec fn is_free(log: [Signal], at: Int) -> Bool {
-  not has_owner(log, at) and not follows_noise(log, at)
+  every boat: BoatId { not has_reserved(log, boat, at) }
+}
+
+pub spec fn is_free_and_quiet(log: [Signal], at: Int) -> Bool {
+  is_free(log, at) and not follows_noise(log, at)
 }
 
 // Whether a boat has reserved a time, and no nearer boat has.
@@ -93,7 +94,7 @@ pub spec fn other_owners(log: [Signal], boat: BoatId, at: Int) -> [Int] {
 pub proof fn an_unannounced_slot_is_free(log: [Signal], at: Int) {
   require is_before(log, at), every signal in log { not signal.foretells(at) }
 
-  claim is_free(log, at) and not is_overcrowded(log, at)
+  claim is_free_and_quiet(log, at) and not is_overcrowded(log, at)
 
   if log.size > 0 { an_unannounced_slot_is_free(log[..log.size - 1], at) }
 }

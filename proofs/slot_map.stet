@@ -42,10 +42,9 @@ pub proof fn SlotMap.shows_what_was_heard(self, log: [Signal], time: Int, at: In
   require @matches(log, time), time < at <= time + slots_per_cycle
 
   claim match @occupancy(at % slots_per_cycle, here) {
-    :free => signals.is_free(log, at)
+    :free => signals.is_free_and_quiet(log, at)
     :owned(boat) => signals.is_nearest_owner(log, boat, at, here)
     :unknown_owner => signals.is_overcrowded(log, at)
-      or (signals.follows_noise(log, at) and not signals.has_owner(log, at))
   }
 
   claim every boat: BoatId {

@@ -5,7 +5,7 @@ None.
 
 ## Rules that must always hold
 1. A boat listens for a full cycle before it first transmits.
-2. A boat takes an occupied slot only when its selection window has no free one, and then it takes the one whose known owner is farthest away.
+2. A boat never takes a slot that it knows to be reserved while its window has a free one, quiet or not, other than the one that it has just given up. If it must, it takes the one whose known owner is farthest away.
 3. A boat never holds a slot past the expiry that it announced, so no clash lasts.
 4. A boat never falls silent or surprises the others: each report says exactly when its next one comes.
 5. Speeding up or turning never makes a boat report less often.
@@ -13,15 +13,16 @@ None.
 7. A radio's memory is fixed in size, and nothing that it hears can crash it. Asking about contacts allocates nothing, and the work in a slot doesn't grow with their number.
 8. A contact never looks fresher than it is. Its fix, age and standing follow from the last good report heard from that boat, however long the radio runs.
 9. No contact that calls for a warning goes uncounted, or is left out of a list in favor of a later one.
-10. The lookout changes nothing that a boat sends: the same number, seed and inputs give the frames that they did without it.
+10. The lookout changes nothing that a boat sends: the same number, seed and inputs give the frames that they would without it.
 11. A report sent on standby at under 1 knot is followed by the next in under 250 slots.
-12. A radio that's never put on standby sends the frames that it did before there was standby, given the same number, seed and inputs.
+12. A radio that's never put on standby, and never given noise or a damaged frame, sends the frames that it did before there was standby, given the same number, seed and inputs.
 
 ## Other rules that a user would notice
 
 ### Slots
 - A boat may not choose again, in the very next cycle, the slot whose reservation has just expired, even if every other slot in the window is occupied. It can't hear while it transmits, so staying could let a clash last forever.
-- A slot in which something unreadable was heard is occupied for the next cycle, by an unknown owner. It's taken only if the window has neither a free slot nor a known owner. If a boat that was heard has also reserved it, it counts as that boat's.
+- "Occupied" in SPEC.md means reserved. A slot that no boat was heard to reserve is free, even if it had noise or a damaged frame a cycle before. A reserved slot that had noise counts as its owner's.
+- A boat takes the first of these that its window has: a free slot that was quiet, a free one that had noise or a damaged frame, the farthest known owner's, and one whose owner is unknown because of a ninth boat.
 - A slot that several boats share is as far away as the nearest of them.
 - Missed slots count toward the first cycle of listening, so a boat whose receiver was off for all of it still joins.
 - A change of pace starts with the boat's next report, since that one's slot is already announced. For a moored boat, that's up to 21 seconds away.

@@ -99,13 +99,14 @@ Answers are rounded to whole meters and seconds, and ties in a list go to the lo
 - A cycle is one minute, of 2,400 slots. A report is 16 bytes with its checksum, laid out as report.stet describes. Boats have to agree on when slots begin, but not on their numbers.
 - A boat reports 3 times a minute under 1 knot, 6 times under 7 knots, and otherwise 12 times. On standby it reports 12 times at any speed, so it doesn't report less as it moves off. Turning at 30° a minute or more doubles any of those. A report doesn't say whether its boat is on standby.
 - Each report's slot is chosen in a window of 50, and kept for a random 3 to 8 cycles. The report says how many of those are left, and how many slots ahead the boat's next report is.
+- A slot is free if no boat was heard to reserve it. A boat takes a free one that was quiet a cycle before if it can, and otherwise one that had noise or a damaged frame.
 - A window with no free slot gives up its farthest known owner's, and a slot that boats share is as far as the nearest of them. So as a harbor fills, boats lose their distant neighbors first. These are the demo's shares of reports that arrive, where 100 boats use every slot:
 
 | Boats | 0-1 km | 1-3 km | 3-10 km | Farther |
 |-:|-:|-:|-:|-:|
 | 90 | 100.0% | 100.0% | 100.0% | 99.9% |
-| 150 | 99.9% | 97.4% | 60.6% | 37.9% |
-| 300 | 99.7% | 83.2% | 19.0% | 3.0% |
+| 150 | 100.0% | 96.4% | 59.2% | 39.2% |
+| 300 | 99.8% | 82.7% | 18.8% | 4.1% |
 
 A radio is about 195 KB. With a report in every slot, it takes about 45 ns a slot (bench/main.stet). That doesn't grow with the number of contacts, since each slot looks at just one of them, and each report at one more. A list uses 32 KB of stack, and takes about half a millisecond for all 4,095 boats (test/full_lookout.stet).
 
@@ -120,8 +121,8 @@ These hold however the boat moves, whenever it goes on or off standby, and whate
 
 **Which slot it takes**
 - If it announces that it's keeping a slot, it uses that slot in the next cycle. It may then give it up early.
-- It takes an occupied slot only if the window has no free one, and then no slot there has a farther known owner. The exception is the slot that it has just given up, which it won't take in the next cycle even if that's the only free one.
-- It counts a slot as free exactly when no boat that it heard still has it reserved, and there was no noise or damaged frame in it a cycle before. Everything that the radio was given to hear counts, from the moment that it was switched on (signals.stet).
+- It takes a reserved slot only if the window has no free one, quiet or not, and then no slot there has a farther known owner. It takes a noisy free slot only if there's no quiet one. The exception to both is the slot that it has just given up, which it won't take in the next cycle even if that's the only free one.
+- It counts a slot as free exactly when no boat that it heard still has it reserved, and as quiet exactly when there was also no noise or damaged frame in it a cycle before. Everything that the radio was given to hear counts, from the moment that it was switched on (signals.stet).
 - A slot's known owner is the nearest of the boats that have it reserved, measured from where each was last heard to where this boat is now.
 
 **How often it reports**
@@ -147,7 +148,7 @@ These rules take the lookout's numbers as given. **It's only tested that distanc
 ### Where the proofs stop
 - They're about one radio and what it's given. A boat that it never heard may be using a slot that it thinks free, and an owner may have moved since it was heard. The caller has to call `next_slot` once in every slot.
 - A contact's age is the time since its report was heard. The fix in that report may be older, if the other boat hasn't kept it up to date.
-- If more than eight boats have reserved one slot at once, it may count as occupied by an unknown owner, until the extra boats' announced expiry. So it may be passed over, but it's never wrongly thought free, or farther than it is.
+- If more than eight boats have reserved one slot at once, it may count as occupied by an unknown owner, until the extra boats' announced expiry. It's then taken last. So it may be passed over, but it's never wrongly thought free, or farther than it is.
 - A slot is judged when it's chosen, which is in the report before, or for the first report, just before its window opens. What's heard after that doesn't move it.
 - They assume the claims of Stet's own libraries, which supply the checksum and the random numbers. The compiler checks allocation in this package's native build, and not in an importer's.
 
@@ -155,9 +156,9 @@ These rules take the lookout's numbers as given. **It's only tested that distanc
 
 - A sample frame is refused with any two of its bits flipped, and an impossible field is refused under a good checksum.
 - A frame has the layout that report.stet describes.
-- Three long runs give the very frames that they did before radios kept a lookout, and three more, with turns, give those from before there was standby.
+- Six long runs with no noise or standby give the very frames that were recorded for them. Noise in all of their free slots changes none.
 - Standby changes no frame at 10 knots, or if it's put on and taken off again between two reports.
 - Estimates, distances, times and whether a boat is closing, against a plain version with 200-bit numbers. The code uses floats, and treats a gap of under a ten-trillionth of the distance as none. So a boat that close to its nearest point isn't closing, and one that dips only that far inside a warning's distance is timed as just touching it.
 - A window has all of its 50 slots to choose from, a slot is kept for 3 to 8 cycles, expiries are staggered, and equally good slots are chosen evenly.
-- Clashes break up after a cold start and when two fleets meet, and close boats still hear each other in an overloaded harbor. Those depend on chance, and on the simulated channel.
+- Clashes break up after a cold start and when two fleets meet, and close boats still hear each other in an overloaded harbor. Two tugs 50 m apart get at least 99% of each other's reports with a crowd 10 km away (test/distant_crowd.stet), and clash in at most 10 of 500 seeds after one misses a minute (test/missed_minute.stet). Those depend on chance, and on the simulated channel.
 - The simulated harbor itself, against a plain version of the channel, and with up to 4,096 boats. It checks at run time that each frame which a radio made can be read, and that `set_fix` and `set_standby` name a boat that was launched.

@@ -134,7 +134,7 @@ pub fn Radio.next_slot(edit self) -> Frame? {
   none
 }
 
-// Takes in what was received in the current slot. A damaged frame still marks the slot as in use.
+// Takes in what was received in the current slot. A damaged frame counts as noise.
 pub fn Radio.hear(edit self, bytes: [u8]) -> Report fails Damaged {
   claim never allocates
   claim terminates

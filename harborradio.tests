@@ -177,7 +177,8 @@ test "another boat's reservation runs out on time in a slot where this one trans
 
   // The boat keeps its slot, since the other may be reusing it on purpose.
   _ = radio.run_to_report()
-  expect radio.now == contested and radio.map.occupancy(contested, radio.fix.position) == :free
+  expect radio.now == contested
+    and radio.map.occupancy(contested, radio.fix.position) == :free(:quiet)
 }
 
 test "a shared slot goes to the boat that's nearest to where this one is now" {
@@ -415,23 +416,19 @@ fn checksum_of_a_busy_run(seed: Int, turn_rates: [Int] = [0], has_noise: Bool = 
   crc.crc32c(0, on_air)
 }
 
-// These were recorded before radios kept a lookout.
-test "the same number, seed and inputs give the frames that they always have" {
-  expect [1, 2, 3].map(seed => checksum_of_a_busy_run(seed)) == [1858147618, 3886176216, 3437859935]
-}
-
-// These were recorded before there was standby.
-test "a boat that also turns, and is never put on standby, gives the frames that it always has" {
-  checksums = [1, 2, 3].map(seed => checksum_of_a_busy_run(seed, [0, 30, -29, 29, -30]))
-  expect checksums == [2714706280, 3328553369, 3850872582]
-}
-
 test "a radio that's given no noise or damaged frame gives the frames that it always has" {
   straight = [1, 2, 3].map(seed => checksum_of_a_busy_run(seed, has_noise: false))
   turning =
     [1, 2, 3].map(seed => checksum_of_a_busy_run(seed, [0, 30, -29, 29, -30], has_noise: false))
   expect straight == [1216192206, 2704642798, 848424228]
   expect turning == [3076175546, 100802321, 416769664]
+}
+
+// In these runs, every slot without a report has noise, so there's never a quiet one to prefer.
+test "noise in every free slot changes no frame" {
+  (seed, turn_rates) = (each(1..=3), each<List<Int>>([0], [0, 30, -29, 29, -30]))
+  expect checksum_of_a_busy_run(seed, turn_rates, has_noise: true)
+    == checksum_of_a_busy_run(seed, turn_rates, has_noise: false)
 }
 
 test "dropping a contact doesn't end its reservations" {
@@ -441,7 +438,7 @@ test "dropping a contact doesn't end its reservations" {
   slot = radio.now
   for cycles in 1..=8 {
     for _ in 1..cycle { _ = radio.next_slot() }
-    expected: slot_map.Occupancy = if cycles <= 7 { :owned(7) } else { :free }
+    expected: slot_map.Occupancy = if cycles <= 7 { :owned(7) } else { :free(:quiet) }
     expect radio.map.occupancy(slot, radio.fix.position) == expected
     expect radio.map.squared_distance(7, radio.fix.position) == 700 * 700
     _ = radio.next_slot()

@@ -47,13 +47,15 @@ pub fn choose(
 // A place with a higher rank does less harm to take.
 fn rank(map: SlotMap, window: Window, place: Place, here: Position) -> Int {
   match map.occupancy(slot_at(window, place), here) {
-    :free => Int.max_value()
+    :free(:quiet) => Int.max_value()
+    :free(:noisy) => Int.max_value() - 1
     :owned(boat) => map.squared_distance(boat, here)
     :unknown_owner => -1
   }
 }
 
 // An occupied slot is taken only if no other is free, and then no other has a farther known owner.
+// A free one that was noisy is taken only if no free one was quiet.
 pub spec fn is_fair_choice(
   map: SlotMap,
   window: Window,
@@ -64,8 +66,9 @@ pub spec fn is_fair_choice(
   taken = map.occupancy(slot_at(window, chosen), here)
   every place in 0..window_size {
     place == vacated or match map.occupancy(slot_at(window, place), here) {
-      :free => taken is :free
-      :owned(other) => taken is :free
+      :free(:quiet) => taken is :free(:quiet)
+      :free(:noisy) => taken is :free(_)
+      :owned(other) => taken is :free(_)
         or (taken is :owned(owner)
           and map.squared_distance(owner, here) >= map.squared_distance(other, here))
       :unknown_owner => true

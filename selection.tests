@@ -81,18 +81,38 @@ test "the slot that was just vacated isn't chosen again" (seed: Int) {
   expect choice(map, seed, vacated: 0) == 20
 }
 
-test "noise is taken only when no owner is known" (seed: Int) {
+test "a boat takes a quiet slot, a noisy one, a known owner's and a ninth boat's, in that order" (
+  seed: Int,
+) {
   var map = SlotMap.new()
-  for place in 0..window_size { map.record_noise(slot_at(window, place)) }
+  for place in 0..window_size {
+    for boat in 10..19 { hear(edit map, slot_at(window, place), boat, 9000) }
+  }
+
   expect choice(map, seed, vacated: 0) != 0
-  hear(edit map, slot_at(window, 7), 1, 0)
+
+  free_up(edit map, 7)
+  hear(edit map, slot_at(window, 7), 1, each(0, 1_048_575))
+  map.record_noise(slot_at(window, 7))
   expect choice(map, seed) == 7
+
+  free_up(edit map, 30)
+  map.record_noise(slot_at(window, 30))
+  expect choice(map, seed) == 30 and choice(map, seed, vacated: 30) == 7
+
+  free_up(edit map, 15)
+  expect choice(map, seed) == 15 and choice(map, seed, vacated: 15) == 30
 }
 
 test "free slots are chosen evenly" {
   var map = full_window(), counts = [0; window_size], rng = random.new(1)
   free = [0, 1, 2, 49]
-  for place in free { free_up(edit map, place) }
+  are_noisy = each(false, true)
+  for place in free {
+    free_up(edit map, place)
+    if are_noisy { map.record_noise(slot_at(window, place)) }
+  }
+
   for _ in 0..2000 { counts[choose(map, window, none, here, edit rng)] += 1 }
   expect free.all(place => 430 < counts[place] < 570)
 }

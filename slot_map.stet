@@ -12,9 +12,13 @@ import ./fix { Position }
 import ./report { BoatId, Report, max_boats, max_cycles_left }
 import ./signals { Signal }
 
-// What's expected in a slot, the next time that it comes around. Of the boats that share one, the
-// nearest is named, since that's the one that reuse would harm most.
-pub type Occupancy = free | owned(BoatId) | unknown_owner
+// What's expected in a slot, the next time that it comes around. One that no boat has reserved is
+// free, whatever was heard in it. Of the boats that share one, the nearest is named, since that's
+// the one that reuse would harm most.
+pub type Occupancy = free(Background) | owned(BoatId) | unknown_owner
+
+// Whether a slot had noise or a damaged frame, the last time that it came around.
+pub type Background = quiet | noisy
 
 // How many boats can share a slot and still be told apart. In simulated harbors of up to 2,500
 // boats, no radio heard more than 7 reserve the same one.
@@ -78,7 +82,7 @@ pub fn SlotMap.occupancy(self, slot: Slot, here: Position) -> Occupancy {
   // A boat that there was no place for could be nearer than any of the rest.
   if entry.unnamed_uses > 0 { return :unknown_owner }
   if @nearest_owner(entry, here) is some(boat) { return :owned(boat) }
-  if entry.had_noise { :unknown_owner } else { :free }
+  :free(if entry.had_noise { :noisy } else { :quiet })
 }
 
 fn SlotMap.nearest_owner(self, entry: Entry, here: Position) -> BoatId? {

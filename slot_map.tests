@@ -12,10 +12,10 @@ fn report_from(
   Report { boat, fix: Fix { position: Position { east, north: 0 } }, cycles_left, next_in }
 }
 
-// What the map expects of a slot in each coming cycle, until it's free.
+// What the map expects of a slot in each coming cycle, until it's free and quiet.
 fn SlotMap.forecast(self, slot: Slot) -> List<Occupancy> {
   var map = copy self, forecast = List<Occupancy>()
-  while map.occupancy(slot, here) is not :free {
+  while map.occupancy(slot, here) is not :free(:quiet) {
     forecast.push(map.occupancy(slot, here))
     map.begin(slot)
   }
@@ -47,7 +47,7 @@ test "a slot that's given up early is free at once" {
   map.record(5, report_from(9, 100, 7))
   map.begin(5)
   map.record(5, report_from(9, 100, 0))
-  expect map.occupancy(5, here) == :free
+  expect map.occupancy(5, here) == :free(:quiet)
 }
 
 test "a shared slot is the nearest boat's, and is occupied until both have left" {
@@ -90,12 +90,12 @@ test "eight boats in one slot are told apart, and a ninth makes its owner unknow
   expect map.forecast(5) == [:unknown_owner, :unknown_owner, :owned(110), :owned(110)]
 }
 
-test "noise occupies a slot for one cycle, and doesn't hide a known owner" {
+test "noise is remembered for one cycle, but neither occupies a slot nor hides its owner" {
   var map = SlotMap.new()
   map.record_noise(4)
   map.record(5, report_from(9, 100, 2))
   map.record_noise(5)
-  expect map.forecast(4) == [:unknown_owner]
+  expect map.forecast(4) == [:free(:noisy)]
   expect map.forecast(5) == [:owned(9), :owned(9)]
 }
 
@@ -148,7 +148,7 @@ test "a slot belongs to the nearest boat that still holds it, and is free once n
         expect holders.has(owner)
         expect holders.all(boat => meters_by_boat[owner] <= meters_by_boat[boat])
       } else {
-        expect holders.is_empty()
+        expect holders.is_empty() and occupancy == :free(:noisy)
       }
     }
   }

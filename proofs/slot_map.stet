@@ -42,7 +42,8 @@ pub proof fn SlotMap.shows_what_was_heard(self, log: [Signal], time: Int, at: In
   require @matches(log, time), time < at <= time + slots_per_cycle
 
   claim match @occupancy(at % slots_per_cycle, here) {
-    :free => signals.is_free_and_quiet(log, at)
+    :free(background) =>
+      signals.is_free(log, at) and (background is :noisy) == signals.follows_noise(log, at)
     :owned(boat) => signals.is_nearest_owner(log, boat, at, here)
     :unknown_owner => signals.is_overcrowded(log, at)
   }

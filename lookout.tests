@@ -197,6 +197,28 @@ test "a boat that's keeping station beside us isn't closing" {
   expect soonest(radio, 100, 300) == (0, [])
 }
 
+test "a boat that's shown within the distance is a warning now, closing or not" {
+  (theirs, seconds) = each(
+    (at(5, 0, 100, 359), 300),
+    (at(5, 0, 100, 0), 300),
+    (at(5, 0, 100, 1), 300),
+    (at(0, 0, 100, 90), 300),
+    (at(100, 0, 100, 0), 300),
+    (at(100, 9, 99, 0), 60),  // It's really 100.4 m away.
+  )
+
+  var radio = switch_on(at(0, 0, 100, 0))
+  hear(edit radio, 5, theirs)
+  expect soonest(radio, 100, seconds) == (1, [(5, 0)])
+}
+
+test "there's no warning for a boat that stays a meter outside, or if both are only drifting" {
+  (ours, theirs) = each((at(0, 0, 100), at(101, 0, 100)), (at(0, 0, 9), at(0, 20, 9, 180)))
+  var radio = switch_on(ours)
+  hear(edit radio, 5, theirs)
+  expect soonest(radio, 100, 300) == (0, [])
+}
+
 test "an estimate may lie beyond the area that a report can name" {
   var radio = switch_on()
   hear(edit radio, 7, at(1_048_575, 0, 511, 90))

@@ -67,20 +67,22 @@ pub fn warning(
   seconds: Limit,
 ) -> Warning? {
   // The speed is written out, so that a slip in the constant can't change the claims too.
-  spec could_be_warned_of = contact(heard, ours, boat) is some(found)
-    and found.is_closing
-    and found.least_distance <= meters
-    and (ours.speed >= 10 or found.fix.speed >= 10)
+  spec is_either_under_way =
+    contact(heard, ours, boat) is some(found) and (ours.speed >= 10 or found.fix.speed >= 10)
 
   claim if result is some(given) {
-    could_be_warned_of and given.contact == contact(heard, ours, boat) and given.seconds <= seconds
+    is_either_under_way
+      and given.contact == contact(heard, ours, boat)
+      and given.contact.least_distance <= meters
+      and (given.contact.is_closing or given.contact.distance <= meters)
+      and given.seconds <= seconds
   }
 
   // A skipper is never shown a boat that's too near, or soon will be, without a warning of it.
-  claim if could_be_warned_of and contact(heard, ours, boat) is some(found) {
-    if found.distance < meters {
+  claim if is_either_under_way and contact(heard, ours, boat) is some(found) {
+    if found.distance <= meters {
       result is some(given) and given.seconds == 0
-    } else if found.seconds_to_least < seconds {
+    } else if found.least_distance <= meters and found.seconds_to_least < seconds {
       result is not none
     }
   }

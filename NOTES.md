@@ -16,6 +16,7 @@ None.
 10. The lookout changes nothing that a boat sends: the same number, seed and inputs give the frames that they would without it.
 11. A report sent on standby at under 1 knot is followed by the next in under 250 slots.
 12. A radio that's never put on standby, and never given noise or a damaged frame, sends the frames that it did before there was standby, given the same number, seed and inputs.
+13. Unless both boats are under 1 knot, every contact that's shown within the distance is a warning.
 
 ## Other rules that a user would notice
 
@@ -47,6 +48,6 @@ None.
 - A contact, even a lost one, is estimated to have gone straight along its course at its speed for its age, whatever its rate of turn. That may be beyond the area that a report can name.
 - Our own latest fix is where we are now, however long ago it was set.
 - A contact is closing if its distance is shrinking now, so one that's exactly at its nearest isn't. If it isn't closing, its least distance is the present one, at 0 seconds.
-- A warning is a contact that's closing, and is or will be within a distance within a time, whatever its standing. There's none when both boats are under 1 knot.
+- A contact that's shown within the distance asked about is a warning at 0 seconds, closing or not. One that's farther is a warning if it will come within that distance in the time asked about. There's none when both boats are under 1 knot.
 - Answers are rounded to the nearest meter and second, and a warning's limits are compared with those. So a boat that just misses the distance, by under half a meter, is warned of for when it's nearest.
 - Contacts are listed nearest first and warnings soonest first, by the whole numbers shown and then by lower boat number. The caller's room gets as many from the front as fit, any of it that's left over is emptied, and the count is of them all.

@@ -82,7 +82,7 @@ fn main() {
 |-|-|
 | `contact(boat)` | That boat's `Contact`, or none. |
 | `contacts(edit room)` | The contacts, nearest first. |
-| `warnings(meters, seconds, edit room)` | The contacts that are closing, and are or will be within that distance within that time, soonest first. Each `Warning` has its `contact`, and the `seconds` until it's within the distance. There's none when both boats are under 1 knot, even on standby. |
+| `warnings(meters, seconds, edit room)` | The contacts that are within that distance, or will be within that time, soonest first. Each `Warning` has its `contact`, and the `seconds` until it's within the distance. That's 0 if its `distance` is at most `meters`, closing or not. There's none when both boats are under 1 knot, even on standby. |
 
 | A contact's | Is |
 |-|-|
@@ -134,8 +134,8 @@ These hold however the boat moves, whenever it goes on or off standby, and whate
 **The lookout**
 - A contact's fix, age and standing are just what the last good report from that boat calls for, however long the radio runs. There's a contact exactly when another boat's report was read in the last 12,000 slots.
 - A list's count is of all the boats that belong in it. The room has the first of those, once each, in order of the meters or seconds shown.
-- A closing contact is warned of if either boat makes at least 1 knot, and its `distance` is under your distance, or its `least_distance` and `seconds_to_least` are both under your limits.
-- There's never a warning for a contact that isn't closing, or whose `least_distance` is over your distance, or when both boats are under 1 knot. No warning shows more seconds than you asked about.
+- If either boat makes at least 1 knot, a contact whose `distance` is at most yours is a warning at 0 seconds, closing or not. A contact is also warned of if its `least_distance` is at most your distance, and its `seconds_to_least` is under your time.
+- There's never a warning for a contact whose `least_distance` is over your distance, or when both boats are under 1 knot. No warning shows more seconds than you asked about.
 - No frame depends on a radio's contacts.
 
 These rules take the lookout's numbers as given. **It's only tested that distances, times and `is_closing` are right,** and that includes a warning's `seconds`. So it's also only tested that the first warning is really the soonest, that none comes too early, and that you're warned of a boat which comes within your distance in time but is nearest later.

@@ -82,22 +82,21 @@ pub fn Approach.of(ours: Fix, theirs: Fix, age: Age) -> Approach {
 
 pub fn Approach.is_closing(self) -> Bool { @pass is not none }
 
-// Returns none unless the boat is closing, and is or will be within this many meters.
+// Returns none unless the boat is or will be within this many meters, by the distances shown.
 pub fn Approach.seconds_until_within(self, limit: Limit) -> Whole? {
   claim never panics
-  claim (result is not none) == (@is_closing() and @least_distance <= limit)
+  claim (result is not none) == (@least_distance <= limit)
   claim if result is some(seconds) {
-    seconds <= if @distance < limit { 0 } else { @seconds_to_least + 1 }
+    seconds <= if @distance <= limit { 0 } else { @seconds_to_least + 1 }
   }
 
+  if @distance <= limit { return 0 }
   pass = try @pass
   if @least_distance > limit { return none }
   radius = F64(limit)
-  if @exact_distance <= radius { return 0 }
 
   // The least distance is rounded, so the track may also pass just outside the circle.
   if radius - pass.miss <= rounding_error * @exact_distance { return @seconds_to_least }
-  prove @distance >= limit
   inside = seconds_to_go(half_chord(radius, pass.miss), pass.speed)
   until = max(pass.seconds - inside, 0.0)
   prove until <= pass.seconds

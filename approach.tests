@@ -106,7 +106,9 @@ fn expect_exact(ours: Fix, theirs: Fix, age: Age) {
   for limit in [0, max(least - 1, 0), least, least + 1, (least + now) / 2, now, Int.max_value()] {
     until = approach.seconds_until_within(limit)
     misses_by = exact.least_distance().float() - F64(limit)
-    if not exact.is_closing() or misses_by > 0.51 {
+    if now <= limit {
+      expect until == 0
+    } else if not exact.is_closing() or misses_by > 0.51 {
       expect until is none
     } else if misses_by < 1e-20 {
       expect until is some(seconds) and is_rounded(seconds, exact.seconds_until_within(limit))

@@ -183,8 +183,8 @@ pub fn Radio.contacts(self, edit room: [Contact?]) -> Int {
   lookout.contacts(@sightings, @fix, edit room)
 }
 
-// Lists the contacts that are closing, and are or will be within `meters` within `seconds`, unless
-// both boats are under 1 knot. It fills the room as `contacts` does, but with the soonest.
+// Lists the contacts that are within `meters`, or will be within `seconds`, unless both boats are
+// under 1 knot. It fills the room as `contacts` does, but with the soonest.
 pub fn Radio.warnings(self, meters: Limit, seconds: Limit, edit room: [Warning?]) -> Int {
   claim never allocates
   claim terminates

@@ -32,7 +32,7 @@ pub data Contact {
   seconds_to_least: Whole,
 }
 
-// A contact that's closing, and the time until it's first within the distance that was asked about.
+// A contact, and the time until it's first within the distance that was asked about.
 pub data Warning { contact: Contact, seconds: Whole }
 
 fn standing_of(sighting: Sighting) -> Standing {

@@ -175,7 +175,8 @@ test "a boat that's drawing away is at its nearest now" {
   hear(edit radio, 7, Fix { ..at(1000, 0, 100, 90), turn_rate: 60 })
   wait(edit radio, 400)
   expect distances(radio, 7) == (1051, 1051, 0) and radio.contact(7)?.is_closing == false
-  expect soonest(radio, 2000, 170) == (0, [])
+  expect soonest(radio, 2000, 170) == (1, [(7, 0)])
+  expect soonest(radio, 1050, 170) == (0, [])
 }
 
 test "a change in our own speed counts in the same slot" {
@@ -194,7 +195,8 @@ test "a boat that's keeping station beside us isn't closing" {
   var radio = switch_on(at(0, 0, 50, 45))
   hear(edit radio, 5, at(20, 0, 50, 45))
   expect distances(radio, 5) == (20, 20, 0) and radio.contact(5)?.is_closing == false
-  expect soonest(radio, 100, 300) == (0, [])
+  expect soonest(radio, 100, 300) == (1, [(5, 0)])
+  expect soonest(radio, 19, 300) == (0, [])
 }
 
 test "a boat that's shown within the distance is a warning now, closing or not" {

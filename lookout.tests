@@ -221,6 +221,67 @@ test "there's no warning for a boat that stays a meter outside, or if both are o
   expect soonest(radio, 100, 300) == (0, [])
 }
 
+test "a warning outlasts its boat's estimate passing us, until the contact is dropped" {
+  var radio = switch_on()
+  hear(edit radio, 7, at(0, 200, 100, 180))
+  expect soonest(radio, 100, 300) == (1, [(7, 19)])
+  wait(edit radio, 1556)
+  expect soonest(radio, 100, 300) == (1, [(7, 0)])
+  wait(edit radio, 2300 - 1556)
+  expect soonest(radio, 100, 300) == (1, [(7, 0)])
+
+  (age, meters) = each((2400, 109), (11_999, 1343))
+  wait(edit radio, age - 2300)
+  expect soonest(radio, 100, 300) == (1, [(7, 19)])
+  expect freshness(radio, 7) == (at(0, 200, 100, 180), age, Standing.lost)
+  expect distances(radio, 7) == (meters, meters, 0) and radio.contact(7)?.is_closing == false
+
+  wait(edit radio, 12_000 - age)
+  expect soonest(radio, 100, 300) == (0, []) and radio.contact(7) is none
+}
+
+test "a boat that was last heard drawing away is never a warning" {
+  var radio = switch_on()
+  hear(edit radio, 7, at(0, 200, 100, 0))
+  for _ in 0..=12_000 {
+    expect soonest(radio, 100, 300) == (0, [])
+    wait(edit radio, 1)
+  }
+}
+
+test "a boat that has passed us is a warning only while its next report is overdue" {
+  var radio = switch_on()
+  _ = radio.hear(frame_from(7, at(0, 150, 300, 180), next_in: 800))
+  wait(edit radio, 800)
+  expect radio.contact(7)?.standing == Standing.current and radio.contact(7)?.distance == 159
+  expect soonest(radio, 100, 300) == (0, [])
+
+  wait(edit radio, 1)
+  expect radio.contact(7)?.standing == Standing.overdue
+  expect soonest(radio, 100, 300) == (1, [(7, 3)])
+
+  hear(edit radio, 7, at(0, -160, 300, 180))
+  expect soonest(radio, 100, 300) == (0, [])
+}
+
+test "a lost boat's last report is judged against our latest fix" {
+  var radio = switch_on(at(500, 0))
+  hear(edit radio, 7, at(0, 200, 100, 180))
+  wait(edit radio, 11_999)
+  expect soonest(radio, 100, 300) == (0, [])
+  radio.set_fix(at(0, 0))
+  expect soonest(radio, 100, 300) == (1, [(7, 19)])
+}
+
+test "a lost boat's last report counts only if its estimate gives no warning in the time asked" {
+  var radio = switch_on(at(0, 0, 200, 0))
+  hear(edit radio, 7, at(0, 200, 100, 0))
+  wait(edit radio, 2400)
+  expect soonest(radio, 100, 79) == (1, [(7, 79)])
+  expect soonest(radio, 100, 78) == (1, [(7, 19)])
+  expect soonest(radio, 100, 18) == (0, [])
+}
+
 test "an estimate may lie beyond the area that a report can name" {
   var radio = switch_on()
   hear(edit radio, 7, at(1_048_575, 0, 511, 90))

@@ -97,6 +97,25 @@ pub fn warning(
   Warning { contact: Contact.of(boat, sighting, approach), seconds: until }
 }
 
+// If a report was a warning when it was heard, then from the same fix of ours, it's one whenever
+// its boat is overdue or lost. watching.stet proves that a contact keeps its last report's fix.
+pub proof fn silence_never_clears_a_warning(
+  earlier: Sightings,
+  later: Sightings,
+  ours: Fix,
+  boat: BoatId,
+  meters: Limit,
+  seconds: Limit,
+) {
+  require warning(earlier, ours, boat, meters, seconds) is some(given)
+    and given.contact.age == 0
+    and contact(later, ours, boat) is some(found)
+    and found.fix == given.contact.fix
+    and found.standing is :overdue | :lost
+
+  claim warning(later, ours, boat, meters, seconds) is not none
+}
+
 pub fn contacts(heard: Sightings, ours: Fix, edit room: [Contact?]) -> Int {
   claim is_front_of_list(
     room,

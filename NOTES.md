@@ -17,6 +17,7 @@ None.
 11. A report sent on standby at under 1 knot is followed by the next in under 250 slots.
 12. A radio that's never put on standby, and never given noise or a damaged frame, sends the frames that it did before there was standby, given the same number, seed and inputs.
 13. Unless both boats are under 1 knot, every contact that's shown within the distance is a warning.
+14. While our own fix is unchanged, an overdue or lost contact is a warning if its last report was one when it was heard.
 
 ## Other rules that a user would notice
 
@@ -49,5 +50,6 @@ None.
 - Our own latest fix is where we are now, however long ago it was set.
 - A contact is closing if its distance is shrinking now, so one that's exactly at its nearest isn't. If it isn't closing, its least distance is the present one, at 0 seconds.
 - A contact that's shown within the distance asked about is a warning at 0 seconds, closing or not. One that's farther is a warning if it will come within that distance in the time asked about. There's none when both boats are under 1 knot.
+- A current contact is judged by its estimate alone. If an overdue or lost one gives no warning by its estimate, it's judged again as though its last report had only just been heard, against our latest fix. A warning from that has those seconds, but shows the contact as it is now.
 - Answers are rounded to the nearest meter and second, and a warning's limits are compared with those. So a boat that just misses the distance, by under half a meter, is warned of for when it's nearest.
 - Contacts are listed nearest first and warnings soonest first, by the whole numbers shown and then by lower boat number. The caller's room gets as many from the front as fit, any of it that's left over is emptied, and the count is of them all.

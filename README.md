@@ -87,10 +87,14 @@ fn main() {
 | A contact's | Is |
 |-|-|
 | `boat`, `fix`, `age` | Its number, its last reported fix, and the slots since that was heard. |
-| `standing` | `:current` through the slot that it announced for its next report, then `:overdue`, and `:lost` from age 2,400. It's dropped at age 12,000. Overdue and lost contacts are warned of like the rest. |
+| `standing` | `:current` through the slot that it announced for its next report, then `:overdue`, and `:lost` from age 2,400. It's dropped at age 12,000. |
 | `estimate` | Where it is now, if it has held its course and speed. |
 | `distance`, `is_closing` | How far that is from you, and whether that's shrinking. |
 | `least_distance`, `seconds_to_least` | The nearest that it will come, and when. If it isn't closing, those are its distance now and 0. |
+
+A boat that goes unheard may have slowed, and still be coming when its estimate has passed you. So if an overdue or lost contact gives no warning by its estimate, it's judged again as though its last report had only just been heard, against your latest fix. A warning from that has those `seconds`, which don't count down, while its `contact` keeps its true age, standing, estimate and distances. A current contact is judged by its estimate alone.
+
+**Such a warning may be for a boat that has long passed, and it ends when the contact is dropped,** five minutes after it was last heard. That doesn't mean that the boat is clear. It's listed by its `seconds` like any other, so it can come ahead of a current boat's.
 
 Answers are rounded to whole meters and seconds, and ties in a list go to the lower boat number.
 
@@ -135,7 +139,9 @@ These hold however the boat moves, whenever it goes on or off standby, and whate
 - A contact's fix, age and standing are just what the last good report from that boat calls for, however long the radio runs. There's a contact exactly when another boat's report was read in the last 12,000 slots.
 - A list's count is of all the boats that belong in it. The room has the first of those, once each, in order of the meters or seconds shown.
 - If either boat makes at least 1 knot, a contact whose `distance` is at most yours is a warning at 0 seconds, closing or not. A contact is also warned of if its `least_distance` is at most your distance, and its `seconds_to_least` is under your time.
-- There's never a warning for a contact whose `least_distance` is over your distance, or when both boats are under 1 knot. No warning shows more seconds than you asked about.
+- While your own fix is unchanged, an overdue or lost contact is a warning if its last report was one when it was heard, for the same distance and time.
+- A contact whose `least_distance` is over your distance is warned of only if it's overdue or lost, and its last report, taken as just heard, would bring it within that distance.
+- There's never a warning when both boats are under 1 knot, and none shows more seconds than you asked about.
 - No frame depends on a radio's contacts.
 
 These rules take the lookout's numbers as given. **It's only tested that distances, times and `is_closing` are right,** and that includes a warning's `seconds`. So it's also only tested that the first warning is really the soonest, that none comes too early, and that you're warned of a boat which comes within your distance in time but is nearest later.

@@ -184,7 +184,8 @@ pub fn Radio.contacts(self, edit room: [Contact?]) -> Int {
 }
 
 // Lists the contacts that are within `meters`, or will be within `seconds`, unless both boats are
-// under 1 knot. It fills the room as `contacts` does, but with the soonest.
+// under 1 knot. An overdue or lost one that's no warning by its estimate is judged again, as though
+// it had only just been heard. It fills the room as `contacts` does, but with the soonest.
 pub fn Radio.warnings(self, meters: Limit, seconds: Limit, edit room: [Warning?]) -> Int {
   claim never allocates
   claim terminates

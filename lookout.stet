@@ -33,6 +33,7 @@ pub data Contact {
 }
 
 // A contact, and the time until it's first within the distance that was asked about.
+// For an overdue or lost contact, that time may be by its last report and not its estimate.
 pub data Warning { contact: Contact, seconds: Whole }
 
 fn standing_of(sighting: Sighting) -> Standing {
@@ -71,11 +72,16 @@ pub fn warning(
     contact(heard, ours, boat) is some(found) and (ours.speed >= 10 or found.fix.speed >= 10)
 
   claim if result is some(given) {
-    is_either_under_way
-      and given.contact == contact(heard, ours, boat)
-      and given.contact.least_distance <= meters
-      and (given.contact.is_closing or given.contact.distance <= meters)
-      and given.seconds <= seconds
+    is_either_under_way and given.contact == contact(heard, ours, boat) and given.seconds <= seconds
+  }
+
+  // Only a boat that has gone unheard is warned of while its estimate stays clear.
+  claim if result is some(given) {
+    found = given.contact
+    found.distance <= meters
+      or (found.is_closing and found.least_distance <= meters)
+      or (found.standing is not :current
+        and Approach.of(ours, found.fix, 0).least_distance <= meters)
   }
 
   // A skipper is never shown a boat that's too near, or soon will be, without a warning of it.
@@ -92,9 +98,20 @@ pub fn warning(
   // Moored neighbors would raise warnings all day.
   if ours.speed < moored_under and sighting.fix.speed < moored_under { return none }
   approach = Approach.of(ours, sighting.fix, sighting.age)
+  var until = seconds_to_warn_of(approach, meters, seconds)
+
+  // A boat that has gone unheard may have slowed, and still be where it was last heard.
+  if until is none and standing_of(sighting) is not :current {
+    until = seconds_to_warn_of(Approach.of(ours, sighting.fix, 0), meters, seconds)
+  }
+
+  Warning { contact: Contact.of(boat, sighting, approach), seconds: try until }
+}
+
+// Returns none unless the boat is within the distance in time.
+fn seconds_to_warn_of(approach: Approach, meters: Limit, seconds: Limit) -> Whole? {
   until = try approach.seconds_until_within(meters)
-  if until > seconds { return none }
-  Warning { contact: Contact.of(boat, sighting, approach), seconds: until }
+  if until <= seconds { until } else { none }
 }
 
 // If a report was a warning when it was heard, then from the same fix of ours, it's one whenever

@@ -172,11 +172,16 @@ test "a contact is carried straight along its course, even once it's lost" {
 
 test "a boat that's drawing away is at its nearest now" {
   var radio = switch_on()
-  hear(edit radio, 7, Fix { ..at(1000, 0, 100, 90), turn_rate: 60 })
+  _ = radio.hear(frame_from(7, Fix { ..at(1000, 0, 100, 90), turn_rate: 60 }, next_in: 400))
   wait(edit radio, 400)
   expect distances(radio, 7) == (1051, 1051, 0) and radio.contact(7)?.is_closing == false
   expect soonest(radio, 2000, 170) == (1, [(7, 0)])
   expect soonest(radio, 1050, 170) == (0, [])
+
+  // Once it's overdue, it may still be where it was heard.
+  wait(edit radio, 1)
+  expect soonest(radio, 1000, 170) == (1, [(7, 0)])
+  expect soonest(radio, 999, 170) == (0, [])
 }
 
 test "a change in our own speed counts in the same slot" {
@@ -379,8 +384,10 @@ test "a full radio's lists are the front of all its entries, sorted" (seed: Int)
   for boat in 0..4096 {
     found = radio.contact(u16(boat)) else continue
     all.push((boat, found.distance))
-    until = Approach.of(radio.fix, found.fix, found.age).seconds_until_within(300) else continue
-    if until <= 600 and max(radio.fix.speed, found.fix.speed) >= 10 { warned.push((boat, until)) }
+    ages: List<Age> = if found.standing is :current { [found.age] } else { [found.age, 0] }
+    times = ages.filter_map(age => Approach.of(radio.fix, found.fix, age).seconds_until_within(300))
+    until = times.first_where(seconds => seconds <= 600) else continue
+    if max(radio.fix.speed, found.fix.speed) >= 10 { warned.push((boat, until)) }
   }
 
   all.sort_by(((_, meters)) => meters)

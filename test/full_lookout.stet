@@ -1,9 +1,9 @@
-// Gives one radio every other boat, all closing on it, and asks for both lists in full in each slot
-// of a cycle. It prints how long that takes.
+// Gives one radio every other boat, all of them warnings, and asks for both lists in full in each
+// slot of a cycle. It prints how long that takes.
 
 import random
 
-import harborradio { Contact, Fix, Position, Radio, Report, Warning }
+import harborradio { Contact, Fix, Limit, Position, Radio, Report, Warning }
 import harborradio/channel { slots_per_cycle }
 
 const others = 4095
@@ -11,20 +11,42 @@ const others = 4095
 data WrongList { slot: Int }
 
 fn main() {
-  var radio = Radio.new(others, Fix { position: Position { east: 0, north: 0 } }, 1)
   var rng = random.new(1)
+  var closing = radio_that_heard(() => {
+    position = Position { east: i32(rng.between(10_000, 1_000_000)), north: i32(rng.below(5000)) }
+    Fix { position, speed: rng.between(10, 511), course: rng.between(260, 280) }
+  })
+
+  time_lists(edit closing, 200_000, "closing")
+
+  // In a cycle, these boats' estimates have all passed, so each has to be judged twice.
+  var passed = radio_that_heard(() => {
+    position = Position { east: i32(rng.between(100, 700)), north: i32(rng.below(100)) }
+    Fix { position, speed: rng.between(300, 511), course: 270 }
+  })
+
+  for _ in 0..slots_per_cycle { _ = passed.next_slot() }
+  time_lists(edit passed, 100, "lost")
+}
+
+fn radio_that_heard(next_fix: fn() -> Fix) -> Radio {
+  var radio = Radio.new(others, Fix { position: Position { east: 0, north: 0 } }, 1)
   for boat in 0..others {
     while radio.next_slot() is not none {}
-    position = Position { east: i32(rng.between(10_000, 1_000_000)), north: i32(rng.below(5000)) }
-    fix = Fix { position, speed: rng.between(10, 511), course: rng.between(260, 280) }
-    _ = radio.hear(Report { boat: u16(boat), fix, cycles_left: 7, next_in: 200 }.encode())
+    _ = radio.hear(
+      Report { boat: u16(boat), fix: next_fix(), cycles_left: 7, next_in: 200 }.encode()
+    )
   }
 
+  radio
+}
+
+fn time_lists(edit radio: Radio, meters: Limit, kind: Str) {
   var contacts = List<Contact?>.filled(others, none), warnings = List<Warning?>.filled(others, none)
   start = Clock.monotonic()
   for slot in 0..slots_per_cycle {
     _ = radio.next_slot()
-    counts = (radio.contacts(edit contacts), radio.warnings(200_000, 1 << 40, edit warnings))
+    counts = (radio.contacts(edit contacts), radio.warnings(meters, 1 << 40, edit warnings))
     if counts != (others, others) { fail WrongList { slot } }
     for at in 1..others {
       is_in_order = (contacts[at - 1], contacts[at]) is (some(near), some(far))
@@ -36,5 +58,7 @@ fn main() {
   }
 
   milliseconds = (Clock.monotonic() - start).float_seconds() * 1e3 / F64(slots_per_cycle)
-  Console.print("both lists of {others} boats, in order: {milliseconds.to_fixed(2)} ms a slot")
+  Console.print(
+    "both lists of {others} {kind} boats, in order: {milliseconds.to_fixed(2)} ms a slot"
+  )
 }

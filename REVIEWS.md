@@ -40,3 +40,6 @@ These go on from the list above, worst first. The spec or the notes allow each. 
 13. **Two boats that join a full harbor together can clash in every report, and not just the first.** Six moored tugs, 20 m apart, were switched on together in the demo's harbor of 300, at (-4000, 0). Two neighbors chose the same slot for each of their first 12 reports, so neither had the other as a contact until over five minutes after switching on. That happened at 1 of 17 berths. In other trials with 150 boats or fewer, every tug heard its neighbors within two minutes.
 14. **Our own stale fix hides a collision.** We make 10 knots straight at a stopped boat 400 m away, and our caller stops calling `set_fix`. That boat stays `:current` at 400 m, with no warning for 100 m and 30 s, right through the moment when we'd hit it. Item 3 is about what the others see.
 15. **A ninth far owner protects a slot better than a near boat does.** Half of the slots were reserved by a boat 10 m away, and the rest by boats 9 km away. With eight of those in each, the radio took the far slots, and with nine it took the near boat's. That was with made-up frames, several to a slot, so it should be rare.
+
+## What the owner decided
+Items 1, 11 and 12 are fixed. So are the boats abeam and at our very position in item 2, and the boat at 100.4 m. A warning still ends when its contact is dropped. Standby keeps its pace at every speed (item 10), and the rest stay as they are. NOTES.md has today's rules.

@@ -138,7 +138,7 @@ These hold however the boat moves, whenever it goes on or off standby, and whate
 **The lookout**
 - A contact's fix, age and standing are just what the last good report from that boat calls for, however long the radio runs. There's a contact exactly when another boat's report was read in the last 12,000 slots.
 - A list's count is of all the boats that belong in it. The room has the first of those, once each, in order of the meters or seconds shown.
-- If either boat makes at least 1 knot, a contact whose `distance` is at most yours is a warning at 0 seconds, closing or not. A contact is also warned of if its `least_distance` is at most your distance, and its `seconds_to_least` is under your time.
+- If either boat makes at least 1 knot, a contact whose `distance` is at most yours is a warning at 0 seconds, closing or not. At those speeds, a farther one is warned of if its `least_distance` is at most your distance, and its `seconds_to_least` is under your time.
 - While your own fix is unchanged, an overdue or lost contact is a warning if its last report was one when it was heard, for the same distance and time.
 - A contact whose `least_distance` is over your distance is warned of only if it's overdue or lost, and its last report, taken as just heard, would bring it within that distance.
 - There's never a warning when both boats are under 1 knot, and none shows more seconds than you asked about.

@@ -1,7 +1,7 @@
 import big { Integer }
 import random { Rng }
 
-import ./fix { Position }
+import ./test/samples { fix_at }
 
 // The plain version uses the textbook's formulas, on numbers with 200 bits after the point.
 data Real { units: Integer }
@@ -118,10 +118,6 @@ fn expect_exact(ours: Fix, theirs: Fix, age: Age) {
   }
 }
 
-fn at(east: Int, north: Int, speed: Int = 0, course: Int = 0) -> Fix {
-  Fix { position: Position { east: i32(east), north: i32(north) }, speed, course }
-}
-
 test "any approach agrees with the plain version" (ours: Fix, theirs: Fix, age: Age) {
   expect_exact(ours, theirs, age)
 }
@@ -129,10 +125,10 @@ test "any approach agrees with the plain version" (ours: Fix, theirs: Fix, age: 
 // Two boats at any scale. Half the pairs have nearly one velocity, where rounding matters most.
 fn random_pair(edit rng: Rng) -> (Fix, Fix) {
   reach = (1 << rng.between(3, 20)) - 1
-  var fixes = [at(0, 0); 2]
+  var fixes = [fix_at(0, 0); 2]
   for edit fix in fixes {
     (east, north) = (rng.between(-reach, reach), rng.between(-reach, reach))
-    fix = at(east, north, rng.below(1 << rng.between(1, 9)), rng.below(360))
+    fix = fix_at(east, north, speed: rng.below(1 << rng.between(1, 9)), course: rng.below(360))
   }
 
   if rng.below(2) == 0 {
@@ -154,8 +150,12 @@ test "near, far and nearly parallel boats agree with the plain version" (seed: I
 test "the slowest approaches from corner to corner are right to the second" {
   (speed, other_speed, turn) = each((1, 1, 1), (1, 1, 359), (511, 510, 0), (511, 511, 1))
   for course in 0..360 {
-    ours = at(-1_048_576, -1_048_576, speed, course)
-    expect_exact(ours, at(1_048_575, 1_048_575, other_speed, (course + turn) % 360), 11_999)
+    ours = fix_at(-1_048_576, -1_048_576, speed: speed, course: course)
+    expect_exact(
+      ours,
+      fix_at(1_048_575, 1_048_575, speed: other_speed, course: (course + turn) % 360),
+      11_999,
+    )
   }
 }
 
@@ -166,26 +166,39 @@ test "a boat that's exactly at its nearest isn't closing" {
   age = each(0, 777)
   for course in 0..360 by 15 {
     for other_course in 0..180 by 15 {
-      expect_exact(at(0, 0, speed, course), at(east, north, other_speed, other_course), age)
+      expect_exact(
+        fix_at(0, 0, speed: speed, course: course),
+        fix_at(east, north, speed: other_speed, course: other_course),
+        age,
+      )
     }
   }
 }
 
 test "a boat is closing until the very slot in which it's abeam" {
   // At 10 knots, it goes 463 m in 3,600 slots.
-  theirs = at(463, 50, 100, 270)
-  expect Approach.of(at(0, 0), theirs, 3599).is_closing()
-  expect not Approach.of(at(0, 0), theirs, 3600).is_closing()
+  theirs = fix_at(463, 50, speed: 100, course: 270)
+  expect Approach.of(fix_at(0, 0), theirs, 3599).is_closing()
+  expect not Approach.of(fix_at(0, 0), theirs, 3600).is_closing()
 }
 
 // A generated test found the first of these. Each track just touches a circle of whole meters.
 test "a slow boat that only grazes a distance is timed to the second" {
-  expect_exact(at(1_048_191, -1_047_552, 1, 0), at(0, 2, 0, 1), 0)
+  expect_exact(
+    fix_at(1_048_191, -1_047_552, speed: 1, course: 0),
+    fix_at(0, 2, speed: 0, course: 1),
+    0,
+  )
   (ours, theirs) = each(((10, 89), (10, 91)), ((511, 60), (510, 60)), ((10, 0), (0, 123)))
   for east in 1_000_000..1_000_100 by 2 {
     expect_exact(
-      at(-1_000_000, -1_000_000, ours.0, ours.1),
-      at(east, if ours.1 == 60 { -1_000_000 } else { 1_000_000 }, theirs.0, theirs.1),
+      fix_at(-1_000_000, -1_000_000, speed: ours.0, course: ours.1),
+      fix_at(
+        east,
+        if ours.1 == 60 { -1_000_000 } else { 1_000_000 },
+        speed: theirs.0,
+        course: theirs.1,
+      ),
       0,
     )
   }

@@ -1,15 +1,12 @@
 import random
 
 import ./harborradio { Report, Warning }
+import ./test/samples { fix_at, quickest_at }
 
 const cycle = 2400
 
-fn fix_at(east: Int, north: Int = 0, speed: Int = 0, turn_rate: Int = 0) -> Fix {
-  Fix { position: Position { east: i32(east), north: i32(north) }, speed, turn_rate }
-}
-
 fn sent_from(boat: BoatId, east: Int) -> Transmission {
-  fix = fix_at(east)
+  fix = fix_at(east, 0)
   Transmission {
     boat,
     position: fix.position,
@@ -18,7 +15,7 @@ fn sent_from(boat: BoatId, east: Int) -> Transmission {
 }
 
 test "the strongest signal in range is read only if it's well above the rest" {
-  var radio = Radio.new(0, fix_at(0), 1)
+  var radio = Radio.new(0, fix_at(0, 0), 1)
   expect listen(edit radio, [sent_from(1, 5000)], 5000 * 5000) == 1
   expect listen(edit radio, [sent_from(1, 5001)], 5000 * 5000) is none
   expect listen(edit radio, [sent_from(1, 1800), sent_from(2, 1000)], 5000 * 5000) == 2
@@ -34,7 +31,7 @@ test "the strongest signal in range is read only if it's well above the rest" {
 
 // Boat 1 is at the very edge of boat 0's range, and boats 2 and 3 are a meter beyond it.
 test "a report is delivered to each other boat in range, and to no others" {
-  fixes = [fix_at(0), fix_at(3000, 4000), fix_at(0, 5001), fix_at(-5001)]
+  fixes = [fix_at(0, 0), fix_at(3000, 4000), fix_at(0, 5001), fix_at(-5001, 0)]
   var harbor = Harbor.new(5000, 1), deliveries = Set<Delivery>()
   for fix in fixes { _ = harbor.launch(fix) }
   for _ in 0..2 * cycle { harbor.next_slot(delivery => deliveries.add(delivery)) }
@@ -64,7 +61,7 @@ fn Harbor.run(edit self, cycles: Int, meters: F64 = F64.infinity()) -> Tally {
 fn busy_harbor(boats: Int, side: Int, seed: Int) -> Harbor {
   var harbor = Harbor.new(30_000, seed), rng = random.new(seed)
   for _ in 0..boats {
-    _ = harbor.launch(fix_at(rng.below(side), rng.below(side), 90, 60))
+    _ = harbor.launch(quickest_at(rng.below(side), rng.below(side)))
   }
 
   harbor
@@ -73,7 +70,7 @@ fn busy_harbor(boats: Int, side: Int, seed: Int) -> Harbor {
 test "boats that join one at a time never clash" (seed: Int) {
   var harbor = Harbor.new(30_000, seed)
   for boat in 0..8 {
-    _ = harbor.launch(fix_at(100 * boat, speed: 90, turn_rate: 60))
+    _ = harbor.launch(quickest_at(100 * boat, 0))
     expect harbor.run(2).lost == 0
   }
 
@@ -92,11 +89,11 @@ test "boats that are all switched on at once sort themselves out" {
 test "when two fleets meet, the clashes that they brought break up" {
   var harbor = Harbor.new(5000, each(0..3))
   for boat in 0..30 {
-    _ = harbor.launch(fix_at(boat + (boat % 2) * 50_000, 0, 90, 60))
+    _ = harbor.launch(quickest_at(boat + (boat % 2) * 50_000, 0))
   }
 
   _ = harbor.run(12)
-  for boat in 0..30 { harbor.set_fix(u16(boat), fix_at(boat, 0, 90, 60)) }
+  for boat in 0..30 { harbor.set_fix(u16(boat), quickest_at(boat, 0)) }
   expect harbor.run(1).lost > 0
   _ = harbor.run(15)
   expect harbor.run(2).lost == 0
@@ -125,8 +122,8 @@ fn Harbor.run_without_warnings(edit self, cycles: Int) -> List<Int> {
 
 test "a tug on standby reports four times as often as a stopped one, and neither has a warning" {
   var harbor = Harbor.new(30_000, each(0..5))
-  stopped = harbor.launch(fix_at(0))
-  waiting = harbor.launch(Fix { ..fix_at(50, speed: 9), course: 270 })
+  stopped = harbor.launch(fix_at(0, 0))
+  waiting = harbor.launch(fix_at(50, 0, speed: 9, course: 270))
   harbor.set_standby(waiting, true)
   expect harbor.radios.map(radio => radio.is_on_standby) == [false, true]
   expect harbor.run_without_warnings(2).all(reports => reports > 0)
@@ -148,7 +145,7 @@ test "a crowded harbor agrees with a plain version of the channel" {
   seed = 5_000_000_007
   var harbor = Harbor.new(range, seed), radios = List<Radio>(), rng = random.new(seed)
   for _ in 0..60 {
-    fix = fix_at(rng.below(12_000), rng.below(12_000), 90, 60)
+    fix = quickest_at(rng.below(12_000), rng.below(12_000))
     radios.push(Radio.new(harbor.launch(fix), fix, seed))
   }
 
@@ -201,6 +198,6 @@ fn stands_out(sent: Transmission, in_range: [Transmission], here: Position) -> B
 
 test "a harbor has room for every boat number, and no more" {
   var harbor = Harbor.new(1000, 1)
-  for boat in 0..4096 { expect harbor.launch(fix_at(0)) == boat }
-  expect harbor.launch(fix_at(0)) fails FleetFull {}
+  for boat in 0..4096 { expect harbor.launch(fix_at(0, 0)) == boat }
+  expect harbor.launch(fix_at(0, 0)) fails FleetFull {}
 }

@@ -1,10 +1,8 @@
 import crc
 
-import ./fix { Meters }
+import ./test/samples { fix_at, quickest_at }
 
 const cycle = 2400
-
-fn moored_at(east: Meters) -> Fix { Fix { position: Position { east, north: 0 } } }
 
 // Time is counted in calls of `next_slot`, from 0.
 data Sent { time: Int, report: Report }
@@ -21,7 +19,7 @@ fn run(edit radio: Radio, slots: Int, between: fn(edit Radio, Int, Bool)) -> Lis
   log
 }
 
-fn run_alone(seed: Int, cycles: Int, fix: Fix = moored_at(0)) -> List<Sent> {
+fn run_alone(seed: Int, cycles: Int, fix: Fix = fix_at(0, 0)) -> List<Sent> {
   var radio = Radio.new(1, fix, seed)
   run(edit radio, cycles * cycle, (edit _, _, _) => {})
 }
@@ -44,13 +42,13 @@ test "a boat listens for a cycle, and then does what it announces" (seed: Int) {
   log = run_alone(seed, 12)
   expect_promises_kept(log)
   expect 32 <= log.size <= 33
-  expect log.all(sent => sent.report.boat == 1 and sent.report.fix == moored_at(0))
+  expect log.all(sent => sent.report.boat == 1 and sent.report.fix == fix_at(0, 0))
 }
 
 test "boats that start together with one seed begin at different times, with staggered expiries" {
   var times = Set<Int>(), expiries = Set<Int>()
   for boat in 0..40 {
-    var radio = Radio.new(u16(boat), moored_at(0), 7)
+    var radio = Radio.new(u16(boat), fix_at(0, 0), 7)
     first = run(edit radio, cycle + 851, (edit _, _, _) => {})[0]
     times.add(first.time)
     expiries.add(first.report.cycles_left)
@@ -61,12 +59,12 @@ test "boats that start together with one seed begin at different times, with sta
 }
 
 fn frame_from(boat: Int, east: Int, next_in: Int, cycles_left: Int = 7) -> Frame {
-  Report { boat: u16(boat), fix: moored_at(i32(east)), cycles_left, next_in }.encode()
+  Report { boat: u16(boat), fix: fix_at(east, 0), cycles_left, next_in }.encode()
 }
 
 test "a boat keeps out of slots where it heard a report, a damaged frame or noise" (seed: Int) {
   kind = each(0..3)
-  var radio = Radio.new(1, moored_at(0), seed)
+  var radio = Radio.new(1, fix_at(0, 0), seed)
   log = run(edit radio, 10 * cycle, (edit radio_now, time, is_listening) => {
     if not is_listening or time % 10 >= 7 { return }
     match kind {
@@ -84,7 +82,7 @@ test "a boat keeps out of slots where it heard a report, a damaged frame or nois
 test "on a full channel, a boat takes the slots of the farthest boats, and still moves on" (
   seed: Int,
 ) {
-  var radio = Radio.new(1, moored_at(0), seed)
+  var radio = Radio.new(1, fix_at(0, 0), seed)
   log = run(edit radio, 10 * cycle, (edit radio_now, time, is_listening) => {
     // Any window has two slots of the farthest boat.
     boat = time % 25
@@ -98,7 +96,7 @@ test "on a full channel, a boat takes the slots of the farthest boats, and still
 // Returns the times of a boat's first three reports. `give` is called in each slot where it
 // listens.
 fn first_three_times(seed: Int, give: fn(edit Radio, Int)) -> List<Int> {
-  var radio = Radio.new(1, moored_at(0), seed)
+  var radio = Radio.new(1, fix_at(0, 0), seed)
   log = run(edit radio, 3 * cycle, (edit radio_now, time, is_listening) => {
     if is_listening { give(edit radio_now, time) }
   })
@@ -148,7 +146,7 @@ test "a slot with a ninth boat is taken after even a near boat's" (seed: Int) {
 }
 
 test "a slot whose reservation ran out while the boat first listened is free" (seed: Int) {
-  var radio = Radio.new(1, moored_at(0), seed)
+  var radio = Radio.new(1, fix_at(0, 0), seed)
   log = run(edit radio, cycle + 851, (edit radio_now, time, _) => {
     if time % 10 == 9 and time < cycle - 1 {
       // A near boat announces each slot that ends in 0, and nothing is heard there.
@@ -168,7 +166,7 @@ fn Radio.run_to_report(edit self) -> Report {
 }
 
 test "another boat's reservation runs out on time in a slot where this one transmits" (seed: Int) {
-  var radio = Radio.new(1, moored_at(0), seed)
+  var radio = Radio.new(1, fix_at(0, 0), seed)
   next_in = radio.run_to_report().next_in
   contested = (radio.now + next_in) % cycle
   _ = radio.next_slot()
@@ -182,10 +180,10 @@ test "another boat's reservation runs out on time in a slot where this one trans
 }
 
 test "a shared slot goes to the boat that's nearest to where this one is now" {
-  (east, nearest) = each((i32(1000), u16(2)), (i32(5000), u16(3)))
+  (east, nearest) = each((1000, u16(2)), (5000, u16(3)))
   frames = [frame_from(2, 2000, 100), frame_from(3, 4000, 100)]
-  var radio = Radio.new(1, moored_at(0), 1)
-  radio.set_fix(moored_at(east))
+  var radio = Radio.new(1, fix_at(0, 0), 1)
+  radio.set_fix(fix_at(east, 0))
   _ = radio.next_slot()
   for at in each([0, 1], [1, 0]) { _ = radio.hear(frames[at]) }
   expect radio.map.occupancy(radio.now, radio.fix.position) == :owned(nearest)
@@ -193,7 +191,7 @@ test "a shared slot goes to the boat that's nearest to where this one is now" {
 }
 
 test "a report with the radio's own boat number reserves slots like any other, but is no contact" {
-  var radio = Radio.new(1, moored_at(0), 1)
+  var radio = Radio.new(1, fix_at(0, 0), 1)
   _ = radio.next_slot()
   frame = frame_from(1, 300, 100)
   expect radio.hear(frame) == Report.decode(frame)
@@ -203,15 +201,17 @@ test "a report with the radio's own boat number reserves slots like any other, b
   expect radio.contact(1) is none
 }
 
-fn moving(speed: Int, turn_rate: Int = 0) -> Fix { Fix { ..moored_at(0), speed, turn_rate } }
-
 fn gaps(log: [Sent], from: Int, to: Int) -> List<Int> {
   log.filter(sent => from <= sent.time < to).map(sent => sent.report.next_in)
 }
 
 test "a boat's reports are evenly spaced, to within a window" (seed: Int) {
-  (fix, interval) =
-    each((moving(0), 800), (moving(30), 400), (moving(90), 200), (moving(90, -60), 100))
+  (fix, interval) = each(
+    (fix_at(0, 0), 800),
+    (fix_at(0, 0, speed: 30), 400),
+    (fix_at(0, 0, speed: 90), 200),
+    (fix_at(0, 0, speed: 90, turn_rate: -60), 100),
+  )
   log = run_alone(seed, 10, fix)
   expect_promises_kept(log)
   expect log.all(sent => (sent.report.next_in - interval).abs() < 50)
@@ -220,10 +220,10 @@ test "a boat's reports are evenly spaced, to within a window" (seed: Int) {
 test "a boat speeds up from its next report, and hands the extra slots back within a cycle" (
   seed: Int,
 ) {
-  var radio = Radio.new(1, moving(0), seed)
+  var radio = Radio.new(1, fix_at(0, 0), seed)
   log = run(edit radio, 9 * cycle, (edit radio_now, time, _) => {
-    if time == 3 * cycle - 1 { radio_now.set_fix(moving(90, 60)) }
-    if time == 5 * cycle - 1 { radio_now.set_fix(moving(0)) }
+    if time == 3 * cycle - 1 { radio_now.set_fix(quickest_at(0, 0)) }
+    if time == 5 * cycle - 1 { radio_now.set_fix(fix_at(0, 0)) }
   })
 
   expect_promises_kept(log)
@@ -241,7 +241,7 @@ fn on_standby(fix: Fix, seed: Int) -> Radio {
 test "a new radio is off standby, and on it reports 12 times a minute once it has listened" (
   seed: Int,
 ) {
-  var radio = Radio.new(1, moving(0), seed)
+  var radio = Radio.new(1, fix_at(0, 0), seed)
   expect not radio.is_on_standby
   radio.set_standby(true)
   expect radio.is_on_standby
@@ -257,11 +257,10 @@ test "a new radio is off standby, and on it reports 12 times a minute once it ha
 
 test "a new fix leaves a boat on standby, and turning doubles its pace" (seed: Int) {
   (turn_rate, interval) = each((29, 200), (-29, 200), (30, 100), (-30, 100))
-  fix = moving(9, turn_rate)
-  var radio = on_standby(fix, seed)
+  var radio = on_standby(fix_at(0, 0, speed: 9, turn_rate: turn_rate), seed)
   log = run(edit radio, 6 * cycle, (edit radio_now, time, _) => {
     if time % 40 == 0 {
-      radio_now.set_fix(Fix { ..fix, position: Position { east: i32(time / 40), north: 0 } })
+      radio_now.set_fix(fix_at(time / 40, 0, speed: 9, turn_rate: turn_rate))
     }
 
     expect radio_now.is_on_standby
@@ -272,7 +271,7 @@ test "a new fix leaves a boat on standby, and turning doubles its pace" (seed: I
 }
 
 test "standby starts with the report that's already announced" (seed: Int) {
-  var radio = Radio.new(1, moving(0), seed)
+  var radio = Radio.new(1, fix_at(0, 0), seed)
   before = run(edit radio, 12 * cycle, (edit _, _, _) => {})
   expect before.all(sent => 751 <= sent.report.next_in <= 849)
 
@@ -288,7 +287,7 @@ test "standby starts with the report that's already announced" (seed: Int) {
 
 test "a boat that's taken off standby uses each extra slot once more, to give it up" (seed: Int) {
   off_at = 10 * cycle
-  var radio = on_standby(moving(0), seed), extras = List<Slot>(), released = List<Slot>()
+  var radio = on_standby(fix_at(0, 0), seed), extras = List<Slot>(), released = List<Slot>()
   start = radio.now
   log = run(edit radio, off_at + 4 * cycle, (edit radio_now, time, _) => {
     if time != off_at - 1 { return }
@@ -315,9 +314,9 @@ test "a boat that's taken off standby uses each extra slot once more, to give it
 
 test "a boat on standby doesn't report less often as it moves off" (seed: Int) {
   speed = each(10, 69, 70)
-  var radio = on_standby(moving(0), seed)
+  var radio = on_standby(fix_at(0, 0), seed)
   log = run(edit radio, 6 * cycle, (edit radio_now, time, _) => {
-    if time == 3 * cycle { radio_now.set_fix(moving(speed)) }
+    if time == 3 * cycle { radio_now.set_fix(fix_at(0, 0, speed: speed)) }
   })
 
   expect_promises_kept(log)
@@ -325,7 +324,7 @@ test "a boat on standby doesn't report less often as it moves off" (seed: Int) {
 }
 
 test "asking for what's already so changes no frame" (seed: Int) {
-  var once = Radio.new(1, moving(0), seed), twice = Radio.new(1, moving(0), seed)
+  var once = Radio.new(1, fix_at(0, 0), seed), twice = Radio.new(1, fix_at(0, 0), seed)
   expected = run(edit once, 6 * cycle, (edit radio_now, time, _) => {
     if time == 3 * cycle { radio_now.set_standby(true) }
   })
@@ -337,7 +336,7 @@ test "asking for what's already so changes no frame" (seed: Int) {
 }
 
 test "going on standby and off again between two reports changes no frame" (seed: Int) {
-  var radio = Radio.new(1, moving(0), seed), reported_at: Int? = none
+  var radio = Radio.new(1, fix_at(0, 0), seed), reported_at: Int? = none
   log = run(edit radio, 6 * cycle, (edit radio_now, time, is_listening) => {
     if not is_listening { reported_at = time }
     if reported_at == time - 1 { radio_now.set_standby(true) }
@@ -348,7 +347,7 @@ test "going on standby and off again between two reports changes no frame" (seed
 }
 
 test "at 10 knots, standby changes no frame" (seed: Int) {
-  fix = moving(100, each(0, 30))
+  fix = fix_at(0, 0, speed: 100, turn_rate: each(0, 30))
   var radio = on_standby(fix, seed)
   expect run(edit radio, 10 * cycle, (edit _, _, _) => {}) == run_alone(seed, 10, fix)
 }
@@ -367,7 +366,7 @@ test "a boat keeps its promises however it moves, and whatever it hears" (
     end += 10 * Int(leg.tens_of_slots)
   }
 
-  var radio = Radio.new(1, moving(90, 60), seed), rng = random.new(seed)
+  var radio = Radio.new(1, quickest_at(0, 0), seed), rng = random.new(seed)
   traffic = 1 + rng.below(8)
   var sent_on_standby = Set<Int>()
   log = run(edit radio, end + 2 * cycle, (edit radio_now, time, is_listening) => {
@@ -392,11 +391,11 @@ test "a boat keeps its promises however it moves, and whatever it hears" (
 
 // A checksum of all that a boat sends in 20 cycles, and when, as it moves about in heavy traffic.
 fn checksum_of_a_busy_run(seed: Int, turn_rates: [Int] = [0], has_noise: Bool = true) -> u32 {
-  var radio = Radio.new(1, moving(90, 60), seed), rng = random.new(seed), on_air = List<u8>()
+  var radio = Radio.new(1, quickest_at(0, 0), seed), rng = random.new(seed), on_air = List<u8>()
   log = run(edit radio, 20 * cycle, (edit radio_now, time, _) => {
     if time % 1000 == 0 {
       turn_rate = turn_rates[time / 1000 % turn_rates.size]
-      radio_now.set_fix(Fix { ..moored_at(i32(rng.below(9000))), speed: rng.below(100), turn_rate })
+      radio_now.set_fix(fix_at(rng.below(9000), 0, speed: rng.below(100), turn_rate: turn_rate))
     }
 
     match rng.below(20) {
@@ -432,7 +431,7 @@ test "noise in every free slot changes no frame" {
 }
 
 test "dropping a contact doesn't end its reservations" {
-  var radio = Radio.new(1, moored_at(0), 1)
+  var radio = Radio.new(1, fix_at(0, 0), 1)
   _ = radio.next_slot()
   _ = radio.hear(frame_from(7, 700, 200, cycles_left: 7))
   slot = radio.now

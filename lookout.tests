@@ -2,16 +2,11 @@
 
 import random
 
-import ./fix { Position }
 import ./harborradio { Radio }
 import ./report { Report }
+import ./test/samples { fix_at }
 
-// The speed is in tenths of a knot.
-fn at(east: Int, north: Int, speed: Int = 0, course: Int = 0) -> Fix {
-  Fix { position: Position { east: i32(east), north: i32(north) }, speed, course }
-}
-
-fn switch_on(fix: Fix = at(0, 0)) -> Radio {
+fn switch_on(fix: Fix = fix_at(0, 0)) -> Radio {
   var radio = Radio.new(1, fix, 7)
   wait(edit radio, 1)
   radio
@@ -49,42 +44,42 @@ test "a contact is current, then overdue, then lost, until a good report refresh
   )
 
   var radio = switch_on()
-  hear(edit radio, 7, at(10, 20))
+  hear(edit radio, 7, fix_at(10, 20))
   wait(edit radio, min(age, 200))
   match each(0..3) {
     0 => {}
     1 => radio.hear_noise()
-    else => hear_damaged(edit radio, 7, at(30, 40))
+    else => hear_damaged(edit radio, 7, fix_at(30, 40))
   }
 
   wait(edit radio, max(age - 200, 0))
-  expect freshness(radio, 7) == (at(10, 20), age, standing)
-  hear(edit radio, 7, at(50, 60))
-  expect freshness(radio, 7) == (at(50, 60), 0, Standing.current)
+  expect freshness(radio, 7) == (fix_at(10, 20), age, standing)
+  hear(edit radio, 7, fix_at(50, 60))
+  expect freshness(radio, 7) == (fix_at(50, 60), 0, Standing.current)
 }
 
 test "a dropped contact is gone in every slot of the next day, until it's heard again" {
   var radio = switch_on()
-  hear(edit radio, 7, at(10, 20))
+  hear(edit radio, 7, fix_at(10, 20))
   wait(edit radio, 11_999)
   for _ in 0..=each(0, 24 * 60 * 2400) {
     wait(edit radio, 1)
     expect radio.contact(7) is none
   }
 
-  hear(edit radio, 7, at(50, 60))
-  expect freshness(radio, 7) == (at(50, 60), 0, Standing.current)
+  hear(edit radio, 7, fix_at(50, 60))
+  expect freshness(radio, 7) == (fix_at(50, 60), 0, Standing.current)
 }
 
 test "noise and damaged frames make no contact" {
   var radio = switch_on()
   radio.hear_noise()
-  hear_damaged(edit radio, 7, at(30, 40))
+  hear_damaged(edit radio, 7, fix_at(30, 40))
   expect every boat in 0..4096 { radio.contact(u16(boat)) is none }
 }
 
 test "a contact has the whole fix, even if it's heard before the first slot" (sent: Report) {
-  var radio = Radio.new(sent.boat ^ 1, at(0, 0), 7)
+  var radio = Radio.new(sent.boat ^ 1, fix_at(0, 0), 7)
   _ = radio.hear(sent.encode())
   wait(edit radio, sent.next_in)
   expect freshness(radio, sent.boat) == (sent.fix, sent.next_in, Standing.current)
@@ -101,23 +96,25 @@ test "a contact is overdue even if we were transmitting in the slot that it anno
     break
   }
 
-  hear(edit radio, 7, at(10, 20))
+  hear(edit radio, 7, fix_at(10, 20))
   wait(edit radio, 199)
   expect radio.next_slot() is not none
   wait(edit radio, 1)
-  expect freshness(radio, 7) == (at(10, 20), 201, Standing.overdue)
+  expect freshness(radio, 7) == (fix_at(10, 20), 201, Standing.overdue)
 }
 
 data LastHeard { time: Int, fix: Fix, next_in: Int }
 
 test "contacts agree with a plain record of each boat's last report, over half an hour" {
-  var rng = random.new(each(0..3)), radio = Radio.new(1, at(0, 0), 7), last = Map<Int, LastHeard>()
+  var rng = random.new(each(0..3))
+  var radio = Radio.new(1, fix_at(0, 0), 7)
+  var last = Map<Int, LastHeard>()
   boats = [0, 1, 4095, rng.below(4096), rng.below(4096)]
   for time in 0..30 * 2400 {
     wait(edit radio, 1)
     for boat in boats {
       if rng.below(12_000) == 0 {
-        heard = LastHeard { time, fix: at(time, boat), next_in: rng.between(1, 1023) }
+        heard = LastHeard { time, fix: fix_at(time, boat), next_in: rng.between(1, 1023) }
         _ = radio.hear(frame_from(boat, heard.fix, heard.next_in))
         last[boat] = heard
       }
@@ -157,7 +154,7 @@ fn soonest(radio: Radio, meters: Limit, seconds: Limit, size: Size = 8) -> (Int,
 
 test "a contact is carried straight along its course, even once it's lost" {
   var radio = switch_on()
-  hear(edit radio, 7, Fix { ..at(1000, 0, 100, 270), turn_rate: 60 })
+  hear(edit radio, 7, fix_at(1000, 0, speed: 100, course: 270, turn_rate: 60))
   wait(edit radio, 400)
   expect radio.contact(7)?.estimate == Estimate { east: 949, north: 0 }
   expect distances(radio, 7) == (949, 0, 184) and radio.contact(7)?.is_closing == true
@@ -172,7 +169,9 @@ test "a contact is carried straight along its course, even once it's lost" {
 
 test "a boat that's drawing away is at its nearest now" {
   var radio = switch_on()
-  _ = radio.hear(frame_from(7, Fix { ..at(1000, 0, 100, 90), turn_rate: 60 }, next_in: 400))
+  _ = radio.hear(
+    frame_from(7, fix_at(1000, 0, speed: 100, course: 90, turn_rate: 60), next_in: 400)
+  )
   wait(edit radio, 400)
   expect distances(radio, 7) == (1051, 1051, 0) and radio.contact(7)?.is_closing == false
   expect soonest(radio, 2000, 170) == (1, [(7, 0)])
@@ -185,20 +184,20 @@ test "a boat that's drawing away is at its nearest now" {
 }
 
 test "a change in our own speed counts in the same slot" {
-  var radio = switch_on(at(0, 0, 100, 0))
-  hear(edit radio, 8, at(1000, 1100, 100, 270))
+  var radio = switch_on(fix_at(0, 0, speed: 100, course: 0))
+  hear(edit radio, 8, fix_at(1000, 1100, speed: 100, course: 270))
   expect distances(radio, 8) == (1487, 71, 204)
   expect soonest(radio, 100, 300) == (1, [(8, 194)])
   expect soonest(radio, 50, 300) == (0, [])
 
-  radio.set_fix(at(0, 0))
+  radio.set_fix(fix_at(0, 0))
   expect distances(radio, 8) == (1487, 1100, 194)
   expect soonest(radio, 100, 300) == (0, [])
 }
 
 test "a boat that's keeping station beside us isn't closing" {
-  var radio = switch_on(at(0, 0, 50, 45))
-  hear(edit radio, 5, at(20, 0, 50, 45))
+  var radio = switch_on(fix_at(0, 0, speed: 50, course: 45))
+  hear(edit radio, 5, fix_at(20, 0, speed: 50, course: 45))
   expect distances(radio, 5) == (20, 20, 0) and radio.contact(5)?.is_closing == false
   expect soonest(radio, 100, 300) == (1, [(5, 0)])
   expect soonest(radio, 19, 300) == (0, [])
@@ -206,21 +205,24 @@ test "a boat that's keeping station beside us isn't closing" {
 
 test "a boat that's shown within the distance is a warning now, closing or not" {
   (theirs, seconds) = each(
-    (at(5, 0, 100, 359), 300),
-    (at(5, 0, 100, 0), 300),
-    (at(5, 0, 100, 1), 300),
-    (at(0, 0, 100, 90), 300),
-    (at(100, 0, 100, 0), 300),
-    (at(100, 9, 99, 0), 60),  // It's really 100.4 m away.
+    (fix_at(5, 0, speed: 100, course: 359), 300),
+    (fix_at(5, 0, speed: 100, course: 0), 300),
+    (fix_at(5, 0, speed: 100, course: 1), 300),
+    (fix_at(0, 0, speed: 100, course: 90), 300),
+    (fix_at(100, 0, speed: 100, course: 0), 300),
+    (fix_at(100, 9, speed: 99, course: 0), 60),  // It's really 100.4 m away.
   )
 
-  var radio = switch_on(at(0, 0, 100, 0))
+  var radio = switch_on(fix_at(0, 0, speed: 100, course: 0))
   hear(edit radio, 5, theirs)
   expect soonest(radio, 100, seconds) == (1, [(5, 0)])
 }
 
 test "there's no warning for a boat that stays a meter outside, or if both are only drifting" {
-  (ours, theirs) = each((at(0, 0, 100), at(101, 0, 100)), (at(0, 0, 9), at(0, 20, 9, 180)))
+  (ours, theirs) = each(
+    (fix_at(0, 0, speed: 100), fix_at(101, 0, speed: 100)),
+    (fix_at(0, 0, speed: 9), fix_at(0, 20, speed: 9, course: 180)),
+  )
   var radio = switch_on(ours)
   hear(edit radio, 5, theirs)
   expect soonest(radio, 100, 300) == (0, [])
@@ -228,7 +230,7 @@ test "there's no warning for a boat that stays a meter outside, or if both are o
 
 test "a warning outlasts its boat's estimate passing us, until the contact is dropped" {
   var radio = switch_on()
-  hear(edit radio, 7, at(0, 200, 100, 180))
+  hear(edit radio, 7, fix_at(0, 200, speed: 100, course: 180))
   expect soonest(radio, 100, 300) == (1, [(7, 19)])
   wait(edit radio, 1556)
   expect soonest(radio, 100, 300) == (1, [(7, 0)])
@@ -238,7 +240,7 @@ test "a warning outlasts its boat's estimate passing us, until the contact is dr
   (age, meters) = each((2400, 109), (11_999, 1343))
   wait(edit radio, age - 2300)
   expect soonest(radio, 100, 300) == (1, [(7, 19)])
-  expect freshness(radio, 7) == (at(0, 200, 100, 180), age, Standing.lost)
+  expect freshness(radio, 7) == (fix_at(0, 200, speed: 100, course: 180), age, Standing.lost)
   expect distances(radio, 7) == (meters, meters, 0) and radio.contact(7)?.is_closing == false
 
   wait(edit radio, 12_000 - age)
@@ -247,7 +249,7 @@ test "a warning outlasts its boat's estimate passing us, until the contact is dr
 
 test "a boat that was last heard drawing away is never a warning" {
   var radio = switch_on()
-  hear(edit radio, 7, at(0, 200, 100, 0))
+  hear(edit radio, 7, fix_at(0, 200, speed: 100, course: 0))
   for _ in 0..=12_000 {
     expect soonest(radio, 100, 300) == (0, [])
     wait(edit radio, 1)
@@ -256,7 +258,7 @@ test "a boat that was last heard drawing away is never a warning" {
 
 test "a boat that has passed us is a warning only while its next report is overdue" {
   var radio = switch_on()
-  _ = radio.hear(frame_from(7, at(0, 150, 300, 180), next_in: 800))
+  _ = radio.hear(frame_from(7, fix_at(0, 150, speed: 300, course: 180), next_in: 800))
   wait(edit radio, 800)
   expect radio.contact(7)?.standing == Standing.current and radio.contact(7)?.distance == 159
   expect soonest(radio, 100, 300) == (0, [])
@@ -265,22 +267,22 @@ test "a boat that has passed us is a warning only while its next report is overd
   expect radio.contact(7)?.standing == Standing.overdue
   expect soonest(radio, 100, 300) == (1, [(7, 3)])
 
-  hear(edit radio, 7, at(0, -160, 300, 180))
+  hear(edit radio, 7, fix_at(0, -160, speed: 300, course: 180))
   expect soonest(radio, 100, 300) == (0, [])
 }
 
 test "a lost boat's last report is judged against our latest fix" {
-  var radio = switch_on(at(500, 0))
-  hear(edit radio, 7, at(0, 200, 100, 180))
+  var radio = switch_on(fix_at(500, 0))
+  hear(edit radio, 7, fix_at(0, 200, speed: 100, course: 180))
   wait(edit radio, 11_999)
   expect soonest(radio, 100, 300) == (0, [])
-  radio.set_fix(at(0, 0))
+  radio.set_fix(fix_at(0, 0))
   expect soonest(radio, 100, 300) == (1, [(7, 19)])
 }
 
 test "a lost boat's last report counts only if its estimate gives no warning in the time asked" {
-  var radio = switch_on(at(0, 0, 200, 0))
-  hear(edit radio, 7, at(0, 200, 100, 0))
+  var radio = switch_on(fix_at(0, 0, speed: 200, course: 0))
+  hear(edit radio, 7, fix_at(0, 200, speed: 100, course: 0))
   wait(edit radio, 2400)
   expect soonest(radio, 100, 79) == (1, [(7, 79)])
   expect soonest(radio, 100, 78) == (1, [(7, 19)])
@@ -289,14 +291,18 @@ test "a lost boat's last report counts only if its estimate gives no warning in 
 
 test "an estimate may lie beyond the area that a report can name" {
   var radio = switch_on()
-  hear(edit radio, 7, at(1_048_575, 0, 511, 90))
+  hear(edit radio, 7, fix_at(1_048_575, 0, speed: 511, course: 90))
   wait(edit radio, 11_999)
   expect radio.contact(7)?.estimate == Estimate { east: 1_056_461, north: 0 }
 }
 
 fn among_three_boats() -> Radio {
   var radio = switch_on()
-  for (boat, fix) in [(9, at(300, 0, 20, 270)), (4, at(0, 300, 20, 180)), (6, at(0, -600, 120))] {
+  for (boat, fix) in [
+    (9, fix_at(300, 0, speed: 20, course: 270)),
+    (4, fix_at(0, 300, speed: 20, course: 180)),
+    (6, fix_at(0, -600, speed: 120)),
+  ] {
     wait(edit radio, 1)
     hear(edit radio, boat, fix)
   }
@@ -336,7 +342,7 @@ fn hear_every_boat(edit radio: Radio, fix_of: fn(Int) -> Fix) {
 
 test "there's room for every other boat" {
   var radio = switch_on()
-  hear_every_boat(edit radio, boat => at(5000 - boat, 0))
+  hear_every_boat(edit radio, boat => fix_at(5000 - boat, 0))
   others = List.filled_by(4096, boat => (boat, 5000 - boat)).filter(((boat, _)) => boat != 1)
   expect nearest(radio, 4096) == (4095, others.reversed())
   expect radio.contact(1) is none
@@ -344,11 +350,11 @@ test "there's room for every other boat" {
 
 test "there's no warning when both boats are under 1 knot" {
   (ours, theirs, expected) = each<(Fix, Fix, Int?)>(
-    (at(0, 0), at(20, 0, 9, 270), none),
-    (at(0, 0, 9, 90), at(20, 0, 9, 270), none),
-    (at(0, 0), at(20, 0, 10, 270), 0),
-    (at(0, 0, 10, 90), at(20, 0), 0),
-    (at(0, 0, 50, 90), at(500, 0), 156),
+    (fix_at(0, 0), fix_at(20, 0, speed: 9, course: 270), none),
+    (fix_at(0, 0, speed: 9, course: 90), fix_at(20, 0, speed: 9, course: 270), none),
+    (fix_at(0, 0), fix_at(20, 0, speed: 10, course: 270), 0),
+    (fix_at(0, 0, speed: 10, course: 90), fix_at(20, 0), 0),
+    (fix_at(0, 0, speed: 50, course: 90), fix_at(500, 0), 156),
   )
 
   var radio = switch_on(ours)
@@ -366,16 +372,22 @@ test "warnings are listed by the seconds shown, and then by number" {
 
 test "a distance and a time may be 0, or as large as an Int" {
   var radio = switch_on()
-  hear(edit radio, 7, at(1000, 1000, 100, 225))
+  hear(edit radio, 7, fix_at(1000, 1000, speed: 100, course: 225))
   expect soonest(radio, 0, Int.max_value()) == (1, [(7, 275)])
   expect soonest(radio, Int.max_value(), 0) == (1, [(7, 0)])
   expect soonest(radio, 0, 0) == (0, [])
 }
 
 test "a full radio's lists are the front of all its entries, sorted" (seed: Int) {
-  var rng = random.new(seed), radio = switch_on(at(0, 0, rng.below(20), rng.below(360)))
+  var rng = random.new(seed)
+  var radio = switch_on(fix_at(0, 0, speed: rng.below(20), course: rng.below(360)))
   hear_every_boat(edit radio, _ => {
-    at(rng.between(-900, 900), rng.between(-900, 900), rng.below(60), rng.below(360))
+    fix_at(
+      rng.between(-900, 900),
+      rng.between(-900, 900),
+      speed: rng.below(60),
+      course: rng.below(360),
+    )
   })
 
   // By now, the first boats may have been dropped.
@@ -399,14 +411,17 @@ test "a full radio's lists are the front of all its entries, sorted" (seed: Int)
 }
 
 test "a radio that's asked for both lists in every slot sends the same frames as one that never is" {
-  var asked = switch_on(at(0, 0, 90)), left_alone = switch_on(at(0, 0, 90)), rng = random.new(1)
+  var asked = switch_on(fix_at(0, 0, speed: 90))
+  var left_alone = switch_on(fix_at(0, 0, speed: 90))
+  var rng = random.new(1)
   var sent = 0, warned = 0
   for _ in 0..3 * 2400 {
     frame = asked.next_slot()
     expect frame == left_alone.next_slot()
     sent += Int(frame is not none)
 
-    (boat, fix) = (rng.below(20), at(rng.below(900), rng.below(900), 50, rng.below(360)))
+    (boat, fix) =
+      (rng.below(20), fix_at(rng.below(900), rng.below(900), speed: 50, course: rng.below(360)))
     hear(edit asked, boat, fix)
     hear(edit left_alone, boat, fix)
     _ = nearest(asked, 4)

@@ -1,7 +1,8 @@
-import ./fix { Position, Speed, TurnRate }
+import ./fix { Speed, TurnRate }
+import ./test/samples { fix_at }
 
 fn reports_per_cycle(speed: Speed, turn_rate: TurnRate) -> Int {
-  Pace.of(Fix { position: Position { east: 0, north: 0 }, speed, turn_rate }).reports_per_cycle
+  Pace.of(fix_at(0, 0, speed: speed, turn_rate: turn_rate)).reports_per_cycle
 }
 
 test reports_per_cycle {
@@ -21,7 +22,7 @@ test reports_per_cycle {
 }
 
 fn reports_on_standby(speed: Speed, turn_rate: TurnRate) -> Int {
-  fix = Fix { position: Position { east: 0, north: 0 }, speed, turn_rate }
+  fix = fix_at(0, 0, speed: speed, turn_rate: turn_rate)
   Pace.of(fix, is_on_standby: true).reports_per_cycle
 }
 

@@ -19,8 +19,8 @@ fn main() {
     }.encode()
   })
 
-  var radio =
-    Radio.new(0, Fix { position: Position { east: 0, north: 0 }, speed: 90, turn_rate: 60 }, 1)
+  quickest_pace = Fix { position: Position { east: 0, north: 0 }, speed: 90, turn_rate: 60 }
+  var radio = Radio.new(0, quickest_pace, 1)
   var sent = 0
   slots = days * 24 * 60 * slots_per_cycle
   start = Clock.monotonic()

@@ -4,9 +4,10 @@
 import parallel
 import random
 
-import harborradio { Fix, Position }
 import harborradio/channel { slots_per_cycle }
 import harborradio/harbor { Harbor }
+
+import ./samples { fix_at, quickest_at }
 
 const crowd = 500
 const seeds = 10
@@ -17,15 +18,10 @@ data TooFewArrived { seed: Int }
 // Returns the share of the reports between the tugs that arrive, from minute 10 to minute 40.
 fn share_that_arrives(seed: Int) -> F64 {
   var harbor = Harbor.new(30_000, seed), rng = random.new(seed)
-  ada = harbor.launch(Fix { position: Position { east: 0, north: 0 }, speed: 100 })
-  bea = harbor.launch(Fix { position: Position { east: 50, north: 0 }, speed: 100 })
+  ada = harbor.launch(fix_at(0, 0, speed: 100))
+  bea = harbor.launch(fix_at(50, 0, speed: 100))
   for _ in 0..crowd {
-    position = Position {
-      east: i32(rng.between(9000, 11_000)),
-      north: i32(rng.between(-1000, 1000)),
-    }
-
-    _ = harbor.launch(Fix { position, speed: 90, turn_rate: 60 })
+    _ = harbor.launch(quickest_at(rng.between(9000, 11_000), rng.between(-1000, 1000)))
   }
 
   for _ in 0..10 * slots_per_cycle {

@@ -4,9 +4,11 @@
 
 import random
 
-import harborradio { Fix, Position, Report }
+import harborradio { Fix, Report }
 import harborradio/channel { slots_per_cycle }
 import harborradio/harbor { Harbor }
+
+import ./samples { quickest_at }
 
 const boats = 4096
 const cycles = 5
@@ -17,8 +19,8 @@ fn main() {
   var harbor = Harbor.new(30_000, 1), rng = random.new(1)
   for number in 0..boats {
     is_on_standby = number % 2 == 1
-    position = Position { east: i32(rng.below(20_000)), north: i32(rng.below(20_000)) }
-    boat = harbor.launch(Fix { position, speed: if is_on_standby { 0 } else { 90 }, turn_rate: 60 })
+    fix = quickest_at(rng.below(20_000), rng.below(20_000))
+    boat = harbor.launch(if is_on_standby { Fix { ..fix, speed: 0 } } else { fix })
     harbor.set_standby(boat, is_on_standby)
   }
 

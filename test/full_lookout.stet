@@ -3,8 +3,10 @@
 
 import random
 
-import harborradio { Contact, Fix, Limit, Position, Radio, Report, Warning }
+import harborradio { Contact, Fix, Limit, Radio, Report, Warning }
 import harborradio/channel { slots_per_cycle }
+
+import ./samples { fix_at }
 
 const others = 4095
 
@@ -13,16 +15,15 @@ data WrongList { slot: Int }
 fn main() {
   var rng = random.new(1)
   var closing = radio_that_heard(() => {
-    position = Position { east: i32(rng.between(10_000, 1_000_000)), north: i32(rng.below(5000)) }
-    Fix { position, speed: rng.between(10, 511), course: rng.between(260, 280) }
+    (east, north) = (rng.between(10_000, 1_000_000), rng.below(5000))
+    fix_at(east, north, speed: rng.between(10, 511), course: rng.between(260, 280))
   })
 
   time_lists(edit closing, 200_000, "closing")
 
   // In a cycle, these boats' estimates have all passed, so each has to be judged twice.
   var passed = radio_that_heard(() => {
-    position = Position { east: i32(rng.between(100, 700)), north: i32(rng.below(100)) }
-    Fix { position, speed: rng.between(300, 511), course: 270 }
+    fix_at(rng.between(100, 700), rng.below(100), speed: rng.between(300, 511), course: 270)
   })
 
   for _ in 0..slots_per_cycle { _ = passed.next_slot() }
@@ -30,7 +31,7 @@ fn main() {
 }
 
 fn radio_that_heard(next_fix: fn() -> Fix) -> Radio {
-  var radio = Radio.new(others, Fix { position: Position { east: 0, north: 0 } }, 1)
+  var radio = Radio.new(others, fix_at(0, 0), 1)
   for boat in 0..others {
     while radio.next_slot() is not none {}
     _ = radio.hear(

@@ -1,15 +1,15 @@
 // Two tugs are 50 m apart, alone on the channel, and one of them misses a minute. They should
 // seldom clash afterward.
 
-import harborradio { Fix, Position, Radio }
+import harborradio { Radio }
 import harborradio/channel { slots_per_cycle }
+
+import ./samples { fix_at }
 
 const seeds = 500
 const most_with_a_clash = 10
 
 data TooManyClashes { seeds: Int }
-
-fn tug_at(east: i32) -> Fix { Fix { position: Position { east, north: 0 }, speed: 100 } }
 
 // Lets the tugs hear each other, and returns how often they clashed.
 fn run(edit ada: Radio, edit bea: Radio, minutes: Int) -> Int {
@@ -27,7 +27,8 @@ fn run(edit ada: Radio, edit bea: Radio, minutes: Int) -> Int {
 }
 
 fn clashes_afterward(seed: Int) -> Bool {
-  var ada = Radio.new(0, tug_at(0), seed), bea = Radio.new(1, tug_at(50), seed)
+  var ada = Radio.new(0, fix_at(0, 0, speed: 100), seed)
+  var bea = Radio.new(1, fix_at(50, 0, speed: 100), seed)
   _ = run(edit ada, edit bea, 15)
 
   // This is what README.md says to do for a slot that was missed.

@@ -1,32 +1,30 @@
 import random
 
-import ./harborradio { Report, Warning }
-import ./test/samples { fix_at, quickest_at }
+import ./harborradio { Warning }
+import ./test/samples { fix_at, quickest_at, report_from }
 
 const cycle = 2400
 
-fn sent_from(boat: BoatId, east: Int) -> Transmission {
-  fix = fix_at(east, 0)
-  Transmission {
-    boat,
-    position: fix.position,
-    frame: Report { boat, fix, cycles_left: 1, next_in: 100 }.encode(),
-  }
+// Returns the boat that boat 0 reads, at the origin and with a range of 5 km, when these boats all
+// transmit at once. Each is given as its number and its meters east.
+fn boat_read_among(senders: [(BoatId, Int)]) -> BoatId? {
+  on_air = senders.map(((boat, east)) => {
+    fix = fix_at(east, 0)
+    Transmission { boat, position: fix.position, frame: report_from(boat, fix).encode() }
+  })
+
+  var radio = Radio.new(0, fix_at(0, 0), 1)
+  listen(edit radio, on_air, 5000 * 5000)
 }
 
 test "the strongest signal in range is read only if it's well above the rest" {
-  var radio = Radio.new(0, fix_at(0, 0), 1)
-  expect listen(edit radio, [sent_from(1, 5000)], 5000 * 5000) == 1
-  expect listen(edit radio, [sent_from(1, 5001)], 5000 * 5000) is none
-  expect listen(edit radio, [sent_from(1, 1800), sent_from(2, 1000)], 5000 * 5000) == 2
-  expect listen(edit radio, [sent_from(1, 1700), sent_from(2, 1000)], 5000 * 5000) is none
-  expect listen(
-    edit radio,
-    [sent_from(1, 1800), sent_from(2, 1000), sent_from(3, -1800)],
-    5000 * 5000,
-  ) is none
-  expect listen(edit radio, [sent_from(1, 0), sent_from(2, 0)], 5000 * 5000) is none
-  expect listen(edit radio, [sent_from(1, 10), sent_from(0, 0)], 5000 * 5000) is none
+  expect boat_read_among([(1, 5000)]) == 1
+  expect boat_read_among([(1, 5001)]) is none
+  expect boat_read_among([(1, 1800), (2, 1000)]) == 2
+  expect boat_read_among([(1, 1700), (2, 1000)]) is none
+  expect boat_read_among([(1, 1800), (2, 1000), (3, -1800)]) is none
+  expect boat_read_among([(1, 0), (2, 0)]) is none
+  expect boat_read_among([(1, 10), (0, 0)]) is none
 }
 
 // Boat 1 is at the very edge of boat 0's range, and boats 2 and 3 are a meter beyond it.

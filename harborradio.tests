@@ -1,6 +1,6 @@
 import crc
 
-import ./test/samples { fix_at, quickest_at }
+import ./test/samples { fix_at, hear_from, quickest_at, report_from }
 
 const cycle = 2400
 
@@ -58,10 +58,6 @@ test "boats that start together with one seed begin at different times, with sta
   expect expiries == Set.of([2, 3, 4, 5, 6, 7])
 }
 
-fn frame_from(boat: Int, east: Int, next_in: Int, cycles_left: Int = 7) -> Frame {
-  Report { boat: u16(boat), fix: fix_at(east, 0), cycles_left, next_in }.encode()
-}
-
 test "a boat keeps out of slots where it heard a report, a damaged frame or noise" (seed: Int) {
   kind = each(0..3)
   var radio = Radio.new(1, fix_at(0, 0), seed)
@@ -69,7 +65,7 @@ test "a boat keeps out of slots where it heard a report, a damaged frame or nois
     if not is_listening or time % 10 >= 7 { return }
     match kind {
       // This also announces the slots that end in 7, in good time for any choice.
-      0 => _ = radio_now.hear(frame_from(2, 500, 1001))
+      0 => hear_from(edit radio_now, 2, fix_at(500, 0), next_in: 1001)
       1 => expect radio_now.hear("static") fails :wrong_size
       else => radio_now.hear_noise()
     }
@@ -86,7 +82,9 @@ test "on a full channel, a boat takes the slots of the farthest boats, and still
   log = run(edit radio, 10 * cycle, (edit radio_now, time, is_listening) => {
     // Any window has two slots of the farthest boat.
     boat = time % 25
-    if is_listening { _ = radio_now.hear(frame_from(100 + boat, 100 * boat, 1000)) }
+    if is_listening {
+      hear_from(edit radio_now, 100 + boat, fix_at(100 * boat, 0), next_in: 1000)
+    }
   })
 
   expect_promises_kept(log)
@@ -109,7 +107,7 @@ test "a quiet slot is taken before a noisy one, and a noisy one before any boat'
   times = first_three_times(seed, (edit radio, time) => {
     if has_quiet_slots and time % 10 == 0 { return }
     if time % 2 == 1 {
-      _ = radio.hear(frame_from(8, east, 2))
+      hear_from(edit radio, 8, fix_at(east, 0), next_in: 2)
     } else if is_damaged {
       expect radio.hear("static") fails :wrong_size
     } else {
@@ -123,10 +121,10 @@ test "a quiet slot is taken before a noisy one, and a noisy one before any boat'
 test "noise in a near boat's slot doesn't free it" (seed: Int) {
   times = first_three_times(seed, (edit radio, time) => {
     if time % 2 == 1 {
-      _ = radio.hear(frame_from(8, 50, 2))
+      hear_from(edit radio, 8, fix_at(50, 0), next_in: 2)
       radio.hear_noise()
     } else {
-      _ = radio.hear(frame_from(9, 9000, 2))
+      hear_from(edit radio, 9, fix_at(9000, 0), next_in: 2)
     }
   })
 
@@ -136,9 +134,9 @@ test "noise in a near boat's slot doesn't free it" (seed: Int) {
 test "a slot with a ninth boat is taken after even a near boat's" (seed: Int) {
   times = first_three_times(seed, (edit radio, time) => {
     if time % 2 == 1 {
-      _ = radio.hear(frame_from(8, 50, 2))
+      hear_from(edit radio, 8, fix_at(50, 0), next_in: 2)
     } else {
-      for boat in 9..18 { _ = radio.hear(frame_from(boat, 9000, 2)) }
+      for boat in 9..18 { hear_from(edit radio, boat, fix_at(9000, 0), next_in: 2) }
     }
   })
 
@@ -150,9 +148,9 @@ test "a slot whose reservation ran out while the boat first listened is free" (s
   log = run(edit radio, cycle + 851, (edit radio_now, time, _) => {
     if time % 10 == 9 and time < cycle - 1 {
       // A near boat announces each slot that ends in 0, and nothing is heard there.
-      _ = radio_now.hear(frame_from(3, 50, 1))
+      hear_from(edit radio_now, 3, fix_at(50, 0), next_in: 1)
     } else if time % 10 != 0 {
-      _ = radio_now.hear(frame_from(2, 9000, 1000))
+      hear_from(edit radio_now, 2, fix_at(9000, 0), next_in: 1000)
     }
   })
 
@@ -170,7 +168,7 @@ test "another boat's reservation runs out on time in a slot where this one trans
   next_in = radio.run_to_report().next_in
   contested = (radio.now + next_in) % cycle
   _ = radio.next_slot()
-  _ = radio.hear(frame_from(2, 500, next_in - 1))
+  hear_from(edit radio, 2, fix_at(500, 0), next_in: next_in - 1)
   expect radio.map.occupancy(contested, radio.fix.position) == :owned(2)
 
   // The boat keeps its slot, since the other may be reusing it on purpose.
@@ -181,7 +179,10 @@ test "another boat's reservation runs out on time in a slot where this one trans
 
 test "a shared slot goes to the boat that's nearest to where this one is now" {
   (east, nearest) = each((1000, u16(2)), (5000, u16(3)))
-  frames = [frame_from(2, 2000, 100), frame_from(3, 4000, 100)]
+  frames = [
+    report_from(2, fix_at(2000, 0), next_in: 100).encode(),
+    report_from(3, fix_at(4000, 0), next_in: 100).encode(),
+  ]
   var radio = Radio.new(1, fix_at(0, 0), 1)
   radio.set_fix(fix_at(east, 0))
   _ = radio.next_slot()
@@ -193,7 +194,7 @@ test "a shared slot goes to the boat that's nearest to where this one is now" {
 test "a report with the radio's own boat number reserves slots like any other, but is no contact" {
   var radio = Radio.new(1, fix_at(0, 0), 1)
   _ = radio.next_slot()
-  frame = frame_from(1, 300, 100)
+  frame = report_from(1, fix_at(300, 0), next_in: 100).encode()
   expect radio.hear(frame) == Report.decode(frame)
   expect radio.map.occupancy(radio.now, radio.fix.position) == :owned(1)
   expect radio.map.occupancy((radio.now + 100) % cycle, radio.fix.position) == :owned(1)
@@ -380,7 +381,12 @@ test "a boat keeps its promises however it moves, and whatever it hears" (
     match rng.below(traffic) {
       0 => {}
       1 => radio_now.hear_noise()
-      else => _ = radio_now.hear(frame_from(rng.below(50), rng.below(9000), rng.between(1, 1023)))
+      else => hear_from(
+        edit radio_now,
+        rng.below(50),
+        fix_at(rng.below(9000), 0),
+        next_in: rng.between(1, 1023),
+      )
     }
   })
 
@@ -403,7 +409,12 @@ fn checksum_of_a_busy_run(seed: Int, turn_rates: [Int] = [0], has_noise: Bool = 
       0 => radio_now.hear_noise()
       1 => expect radio_now.hear("static") fails :wrong_size
       // Each boat is heard seldom, so that some hold slots for minutes after their last report.
-      else => _ = radio_now.hear(frame_from(rng.below(4096), rng.below(9000), rng.between(1, 1023)))
+      else => hear_from(
+        edit radio_now,
+        rng.below(4096),
+        fix_at(rng.below(9000), 0),
+        next_in: rng.between(1, 1023),
+      )
     }
   })
 
@@ -433,7 +444,7 @@ test "noise in every free slot changes no frame" {
 test "dropping a contact doesn't end its reservations" {
   var radio = Radio.new(1, fix_at(0, 0), 1)
   _ = radio.next_slot()
-  _ = radio.hear(frame_from(7, 700, 200, cycles_left: 7))
+  hear_from(edit radio, 7, fix_at(700, 0), cycles_left: 7)
   slot = radio.now
   for cycles in 1..=8 {
     for _ in 1..cycle { _ = radio.next_slot() }

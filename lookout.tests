@@ -4,7 +4,7 @@ import random
 
 import ./harborradio { Radio }
 import ./report { Report }
-import ./test/samples { fix_at }
+import ./test/samples { fix_at, hear_from, report_from }
 
 fn switch_on(fix: Fix = fix_at(0, 0)) -> Radio {
   var radio = Radio.new(1, fix, 7)
@@ -16,14 +16,8 @@ fn wait(edit radio: Radio, slots: Int) {
   for _ in 0..slots { _ = radio.next_slot() }
 }
 
-fn frame_from(boat: Int, fix: Fix, next_in: Int = 200) -> report.Frame {
-  Report { boat: u16(boat), fix, cycles_left: 7, next_in }.encode()
-}
-
-fn hear(edit radio: Radio, boat: Int, fix: Fix) { _ = radio.hear(frame_from(boat, fix)) }
-
 fn hear_damaged(edit radio: Radio, boat: Int, fix: Fix) {
-  var frame = frame_from(boat, fix)
+  var frame = report_from(boat, fix).encode()
   frame[0] ^= 1
   expect radio.hear(frame) fails :bad_checksum
 }
@@ -44,7 +38,7 @@ test "a contact is current, then overdue, then lost, until a good report refresh
   )
 
   var radio = switch_on()
-  hear(edit radio, 7, fix_at(10, 20))
+  hear_from(edit radio, 7, fix_at(10, 20))
   wait(edit radio, min(age, 200))
   match each(0..3) {
     0 => {}
@@ -54,20 +48,20 @@ test "a contact is current, then overdue, then lost, until a good report refresh
 
   wait(edit radio, max(age - 200, 0))
   expect freshness(radio, 7) == (fix_at(10, 20), age, standing)
-  hear(edit radio, 7, fix_at(50, 60))
+  hear_from(edit radio, 7, fix_at(50, 60))
   expect freshness(radio, 7) == (fix_at(50, 60), 0, Standing.current)
 }
 
 test "a dropped contact is gone in every slot of the next day, until it's heard again" {
   var radio = switch_on()
-  hear(edit radio, 7, fix_at(10, 20))
+  hear_from(edit radio, 7, fix_at(10, 20))
   wait(edit radio, 11_999)
   for _ in 0..=each(0, 24 * 60 * 2400) {
     wait(edit radio, 1)
     expect radio.contact(7) is none
   }
 
-  hear(edit radio, 7, fix_at(50, 60))
+  hear_from(edit radio, 7, fix_at(50, 60))
   expect freshness(radio, 7) == (fix_at(50, 60), 0, Standing.current)
 }
 
@@ -96,7 +90,7 @@ test "a contact is overdue even if we were transmitting in the slot that it anno
     break
   }
 
-  hear(edit radio, 7, fix_at(10, 20))
+  hear_from(edit radio, 7, fix_at(10, 20))
   wait(edit radio, 199)
   expect radio.next_slot() is not none
   wait(edit radio, 1)
@@ -115,7 +109,7 @@ test "contacts agree with a plain record of each boat's last report, over half a
     for boat in boats {
       if rng.below(12_000) == 0 {
         heard = LastHeard { time, fix: fix_at(time, boat), next_in: rng.between(1, 1023) }
-        _ = radio.hear(frame_from(boat, heard.fix, heard.next_in))
+        hear_from(edit radio, boat, heard.fix, next_in: heard.next_in)
         last[boat] = heard
       }
 
@@ -154,7 +148,7 @@ fn soonest(radio: Radio, meters: Limit, seconds: Limit, size: Size = 8) -> (Int,
 
 test "a contact is carried straight along its course, even once it's lost" {
   var radio = switch_on()
-  hear(edit radio, 7, fix_at(1000, 0, speed: 100, course: 270, turn_rate: 60))
+  hear_from(edit radio, 7, fix_at(1000, 0, speed: 100, course: 270, turn_rate: 60))
   wait(edit radio, 400)
   expect radio.contact(7)?.estimate == Estimate { east: 949, north: 0 }
   expect distances(radio, 7) == (949, 0, 184) and radio.contact(7)?.is_closing == true
@@ -169,9 +163,7 @@ test "a contact is carried straight along its course, even once it's lost" {
 
 test "a boat that's drawing away is at its nearest now" {
   var radio = switch_on()
-  _ = radio.hear(
-    frame_from(7, fix_at(1000, 0, speed: 100, course: 90, turn_rate: 60), next_in: 400)
-  )
+  hear_from(edit radio, 7, fix_at(1000, 0, speed: 100, course: 90, turn_rate: 60), next_in: 400)
   wait(edit radio, 400)
   expect distances(radio, 7) == (1051, 1051, 0) and radio.contact(7)?.is_closing == false
   expect soonest(radio, 2000, 170) == (1, [(7, 0)])
@@ -185,7 +177,7 @@ test "a boat that's drawing away is at its nearest now" {
 
 test "a change in our own speed counts in the same slot" {
   var radio = switch_on(fix_at(0, 0, speed: 100, course: 0))
-  hear(edit radio, 8, fix_at(1000, 1100, speed: 100, course: 270))
+  hear_from(edit radio, 8, fix_at(1000, 1100, speed: 100, course: 270))
   expect distances(radio, 8) == (1487, 71, 204)
   expect soonest(radio, 100, 300) == (1, [(8, 194)])
   expect soonest(radio, 50, 300) == (0, [])
@@ -197,7 +189,7 @@ test "a change in our own speed counts in the same slot" {
 
 test "a boat that's keeping station beside us isn't closing" {
   var radio = switch_on(fix_at(0, 0, speed: 50, course: 45))
-  hear(edit radio, 5, fix_at(20, 0, speed: 50, course: 45))
+  hear_from(edit radio, 5, fix_at(20, 0, speed: 50, course: 45))
   expect distances(radio, 5) == (20, 20, 0) and radio.contact(5)?.is_closing == false
   expect soonest(radio, 100, 300) == (1, [(5, 0)])
   expect soonest(radio, 19, 300) == (0, [])
@@ -214,7 +206,7 @@ test "a boat that's shown within the distance is a warning now, closing or not" 
   )
 
   var radio = switch_on(fix_at(0, 0, speed: 100, course: 0))
-  hear(edit radio, 5, theirs)
+  hear_from(edit radio, 5, theirs)
   expect soonest(radio, 100, seconds) == (1, [(5, 0)])
 }
 
@@ -224,13 +216,13 @@ test "there's no warning for a boat that stays a meter outside, or if both are o
     (fix_at(0, 0, speed: 9), fix_at(0, 20, speed: 9, course: 180)),
   )
   var radio = switch_on(ours)
-  hear(edit radio, 5, theirs)
+  hear_from(edit radio, 5, theirs)
   expect soonest(radio, 100, 300) == (0, [])
 }
 
 test "a warning outlasts its boat's estimate passing us, until the contact is dropped" {
   var radio = switch_on()
-  hear(edit radio, 7, fix_at(0, 200, speed: 100, course: 180))
+  hear_from(edit radio, 7, fix_at(0, 200, speed: 100, course: 180))
   expect soonest(radio, 100, 300) == (1, [(7, 19)])
   wait(edit radio, 1556)
   expect soonest(radio, 100, 300) == (1, [(7, 0)])
@@ -249,7 +241,7 @@ test "a warning outlasts its boat's estimate passing us, until the contact is dr
 
 test "a boat that was last heard drawing away is never a warning" {
   var radio = switch_on()
-  hear(edit radio, 7, fix_at(0, 200, speed: 100, course: 0))
+  hear_from(edit radio, 7, fix_at(0, 200, speed: 100, course: 0))
   for _ in 0..=12_000 {
     expect soonest(radio, 100, 300) == (0, [])
     wait(edit radio, 1)
@@ -258,7 +250,7 @@ test "a boat that was last heard drawing away is never a warning" {
 
 test "a boat that has passed us is a warning only while its next report is overdue" {
   var radio = switch_on()
-  _ = radio.hear(frame_from(7, fix_at(0, 150, speed: 300, course: 180), next_in: 800))
+  hear_from(edit radio, 7, fix_at(0, 150, speed: 300, course: 180), next_in: 800)
   wait(edit radio, 800)
   expect radio.contact(7)?.standing == Standing.current and radio.contact(7)?.distance == 159
   expect soonest(radio, 100, 300) == (0, [])
@@ -267,13 +259,13 @@ test "a boat that has passed us is a warning only while its next report is overd
   expect radio.contact(7)?.standing == Standing.overdue
   expect soonest(radio, 100, 300) == (1, [(7, 3)])
 
-  hear(edit radio, 7, fix_at(0, -160, speed: 300, course: 180))
+  hear_from(edit radio, 7, fix_at(0, -160, speed: 300, course: 180))
   expect soonest(radio, 100, 300) == (0, [])
 }
 
 test "a lost boat's last report is judged against our latest fix" {
   var radio = switch_on(fix_at(500, 0))
-  hear(edit radio, 7, fix_at(0, 200, speed: 100, course: 180))
+  hear_from(edit radio, 7, fix_at(0, 200, speed: 100, course: 180))
   wait(edit radio, 11_999)
   expect soonest(radio, 100, 300) == (0, [])
   radio.set_fix(fix_at(0, 0))
@@ -282,7 +274,7 @@ test "a lost boat's last report is judged against our latest fix" {
 
 test "a lost boat's last report counts only if its estimate gives no warning in the time asked" {
   var radio = switch_on(fix_at(0, 0, speed: 200, course: 0))
-  hear(edit radio, 7, fix_at(0, 200, speed: 100, course: 0))
+  hear_from(edit radio, 7, fix_at(0, 200, speed: 100, course: 0))
   wait(edit radio, 2400)
   expect soonest(radio, 100, 79) == (1, [(7, 79)])
   expect soonest(radio, 100, 78) == (1, [(7, 19)])
@@ -291,7 +283,7 @@ test "a lost boat's last report counts only if its estimate gives no warning in 
 
 test "an estimate may lie beyond the area that a report can name" {
   var radio = switch_on()
-  hear(edit radio, 7, fix_at(1_048_575, 0, speed: 511, course: 90))
+  hear_from(edit radio, 7, fix_at(1_048_575, 0, speed: 511, course: 90))
   wait(edit radio, 11_999)
   expect radio.contact(7)?.estimate == Estimate { east: 1_056_461, north: 0 }
 }
@@ -304,7 +296,7 @@ fn among_three_boats() -> Radio {
     (6, fix_at(0, -600, speed: 120)),
   ] {
     wait(edit radio, 1)
-    hear(edit radio, boat, fix)
+    hear_from(edit radio, boat, fix)
   }
 
   radio
@@ -336,7 +328,7 @@ test "room that's used again keeps nothing of an earlier list" {
 fn hear_every_boat(edit radio: Radio, fix_of: fn(Int) -> Fix) {
   for boat in 0..4096 {
     while radio.next_slot() is not none {}
-    hear(edit radio, boat, fix_of(boat))
+    hear_from(edit radio, boat, fix_of(boat))
   }
 }
 
@@ -358,7 +350,7 @@ test "there's no warning when both boats are under 1 knot" {
   )
 
   var radio = switch_on(ours)
-  hear(edit radio, 5, theirs)
+  hear_from(edit radio, 5, theirs)
   expect soonest(radio, 100, 300)
     == if expected is some(seconds) { (1, [(5, seconds)]) } else { (0, []) }
 }
@@ -372,7 +364,7 @@ test "warnings are listed by the seconds shown, and then by number" {
 
 test "a distance and a time may be 0, or as large as an Int" {
   var radio = switch_on()
-  hear(edit radio, 7, fix_at(1000, 1000, speed: 100, course: 225))
+  hear_from(edit radio, 7, fix_at(1000, 1000, speed: 100, course: 225))
   expect soonest(radio, 0, Int.max_value()) == (1, [(7, 275)])
   expect soonest(radio, Int.max_value(), 0) == (1, [(7, 0)])
   expect soonest(radio, 0, 0) == (0, [])
@@ -422,8 +414,8 @@ test "a radio that's asked for both lists in every slot sends the same frames as
 
     (boat, fix) =
       (rng.below(20), fix_at(rng.below(900), rng.below(900), speed: 50, course: rng.below(360)))
-    hear(edit asked, boat, fix)
-    hear(edit left_alone, boat, fix)
+    hear_from(edit asked, boat, fix)
+    hear_from(edit left_alone, boat, fix)
     _ = nearest(asked, 4)
     warned += soonest(asked, 100, 300).0
   }

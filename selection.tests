@@ -1,19 +1,15 @@
-import ./fix { Fix, Meters }
-import ./report { BoatId, Report }
+import ./report { Report }
+import ./test/samples { fix_at, report_from }
 
 const here = Position { east: 0, north: 0 }
 const window = 3
-
-fn hear(edit map: SlotMap, slot: Int, boat: Int, east: Int, cycles_left: Int = 3) {
-  fix = Fix { position: Position { east: i32(east), north: 0 } }
-  map.record(slot, Report { boat: u16(boat), fix, cycles_left, next_in: 1000 })
-}
 
 // Each place is owned by the boat of the same number. Boat 20 is the farthest, and then boat 21.
 fn full_window() -> SlotMap {
   var map = SlotMap.new()
   for place in 0..window_size {
-    hear(edit map, slot_at(window, place), place, if place < 20 { place } else { place - 1000 })
+    east = if place < 20 { place } else { place - 1000 }
+    map.record(slot_at(window, place), report_from(place, fix_at(east, 0), cycles_left: 3))
   }
 
   map
@@ -41,36 +37,36 @@ test "a full window gives up the farthest owner's slot" (seed: Int) {
 
 test "an owner is judged by where it was last heard, in any slot" (seed: Int) {
   var map = full_window()
-  hear(edit map, 2000, 20, 5)
+  map.record(2000, report_from(20, fix_at(5, 0), cycles_left: 3))
   expect choice(map, seed) == 21
 }
 
-// Lets a place come around again, and hears a boat in it.
-fn hear_next_cycle(edit map: SlotMap, place: Place, boat: Int, east: Int, cycles_left: Int) {
+// Lets a place come around again, and records a report in it.
+fn record_next_cycle(edit map: SlotMap, place: Place, heard: Report) {
   map.begin(slot_at(window, place))
-  hear(edit map, slot_at(window, place), boat, east, cycles_left)
+  map.record(slot_at(window, place), heard)
 }
 
 test "a shared slot is free once each of its boats has given it up" (seed: Int) {
   var map = full_window()
-  hear_next_cycle(edit map, 10, boat: 60, east: 500, cycles_left: 7)
-  hear_next_cycle(edit map, 10, boat: 10, east: 10, cycles_left: 0)
-  hear_next_cycle(edit map, 10, boat: 60, east: 500, cycles_left: 0)
+  record_next_cycle(edit map, 10, report_from(60, fix_at(500, 0), cycles_left: 7))
+  record_next_cycle(edit map, 10, report_from(10, fix_at(10, 0), cycles_left: 0))
+  record_next_cycle(edit map, 10, report_from(60, fix_at(500, 0), cycles_left: 0))
   expect choice(map, seed) == 10
 }
 
 test "the farthest owner is still known after a nearer boat has shared its slot" (seed: Int) {
   var map = full_window()
-  hear_next_cycle(edit map, 20, boat: 60, east: 5, cycles_left: 1)
+  record_next_cycle(edit map, 20, report_from(60, fix_at(5, 0), cycles_left: 1))
   expect choice(map, seed) == 21
-  hear_next_cycle(edit map, 20, boat: 60, east: 5, cycles_left: 0)
+  record_next_cycle(edit map, 20, report_from(60, fix_at(5, 0), cycles_left: 0))
   expect choice(map, seed) == 20
 }
 
 test "a near boat's slot isn't taken because another boat in it has sailed off" (seed: Int) {
   var map = full_window()
-  hear_next_cycle(edit map, 10, boat: 60, east: 50, cycles_left: 7)
-  hear(edit map, 2000, 10, 9000)
+  record_next_cycle(edit map, 10, report_from(60, fix_at(50, 0), cycles_left: 7))
+  map.record(2000, report_from(10, fix_at(9000, 0), cycles_left: 3))
   expect choice(map, seed) == 20
 }
 
@@ -86,13 +82,15 @@ test "a boat takes a quiet slot, a noisy one, a known owner's and a ninth boat's
 ) {
   var map = SlotMap.new()
   for place in 0..window_size {
-    for boat in 10..19 { hear(edit map, slot_at(window, place), boat, 9000) }
+    for boat in 10..19 {
+      map.record(slot_at(window, place), report_from(boat, fix_at(9000, 0), cycles_left: 3))
+    }
   }
 
   expect choice(map, seed, vacated: 0) != 0
 
   free_up(edit map, 7)
-  hear(edit map, slot_at(window, 7), 1, each(0, 1_048_575))
+  map.record(slot_at(window, 7), report_from(1, fix_at(each(0, 1_048_575), 0), cycles_left: 3))
   map.record_noise(slot_at(window, 7))
   expect choice(map, seed) == 7
 

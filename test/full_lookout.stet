@@ -3,10 +3,10 @@
 
 import random
 
-import harborradio { Contact, Fix, Limit, Radio, Report, Warning }
+import harborradio { Contact, Fix, Limit, Radio, Warning }
 import harborradio/channel { slots_per_cycle }
 
-import ./samples { fix_at }
+import ./samples { fix_at, hear_from }
 
 const others = 4095
 
@@ -34,9 +34,7 @@ fn radio_that_heard(next_fix: fn() -> Fix) -> Radio {
   var radio = Radio.new(others, fix_at(0, 0), 1)
   for boat in 0..others {
     while radio.next_slot() is not none {}
-    _ = radio.hear(
-      Report { boat: u16(boat), fix: next_fix(), cycles_left: 7, next_in: 200 }.encode()
-    )
+    hear_from(edit radio, boat, next_fix())
   }
 
   radio

@@ -7,21 +7,42 @@ const cycle = 2400
 // Time is counted in calls of `next_slot`, from 0.
 data Sent { time: Int, report: Report }
 
-// Runs a radio, and returns what it sent. `between` is called after each slot begins.
-fn run(edit radio: Radio, slots: Int, between: fn(edit Radio, Int, Bool)) -> List<Sent> {
+// A slot that has just begun. The boat is listening unless it has a frame to send in it.
+data Tick { time: Int, is_listening: Bool }
+
+// Runs a radio, and returns what it sent.
+fn run_with(edit radio: Radio, slots: Int, in_each_slot: fn(edit Radio, Tick)) -> List<Sent> {
   var log = List<Sent>()
   for time in 0..slots {
     frame = radio.next_slot()
     if frame is some(bytes) { log.push(Sent { time, report: Report.decode(bytes) }) }
-    between(edit radio, time, frame is none)
+    in_each_slot(edit radio, Tick { time, is_listening: frame is none })
   }
 
   log
 }
 
+fn run(edit radio: Radio, slots: Int) -> List<Sent> {
+  run_with(edit radio, slots, (edit _, _) => {})
+}
+
+// Runs a new radio that hears nothing.
 fn run_alone(seed: Int, cycles: Int, fix: Fix = fix_at(0, 0)) -> List<Sent> {
   var radio = Radio.new(1, fix, seed)
-  run(edit radio, cycles * cycle, (edit _, _, _) => {})
+  run(edit radio, cycles * cycle)
+}
+
+// Runs a new radio that's stopped at the origin, and calls `give` in each slot where it listens.
+fn run_listening(seed: Int, slots: Int, give: fn(edit Radio, Tick)) -> List<Sent> {
+  var radio = Radio.new(1, fix_at(0, 0), seed)
+  run_with(edit radio, slots, (edit running, tick) => if tick.is_listening {
+    give(edit running, tick)
+  })
+}
+
+// The times of the first three reports in such a run.
+fn first_three_times(seed: Int, give: fn(edit Radio, Tick)) -> List<Int> {
+  run_listening(seed, 3 * cycle, give)[..3].map(sent => sent.time)
 }
 
 // Checks a boat against its own announcements, using only what it put on the air.
@@ -49,7 +70,7 @@ test "boats that start together with one seed begin at different times, with sta
   var times = Set<Int>(), expiries = Set<Int>()
   for boat in 0..40 {
     var radio = Radio.new(u16(boat), fix_at(0, 0), 7)
-    first = run(edit radio, cycle + 851, (edit _, _, _) => {})[0]
+    first = run(edit radio, cycle + 851)[0]
     times.add(first.time)
     expiries.add(first.report.cycles_left)
   }
@@ -58,55 +79,44 @@ test "boats that start together with one seed begin at different times, with sta
   expect expiries == Set.of([2, 3, 4, 5, 6, 7])
 }
 
-test "a boat keeps out of slots where it heard a report, a damaged frame or noise" (seed: Int) {
-  kind = each(0..3)
-  var radio = Radio.new(1, fix_at(0, 0), seed)
-  log = run(edit radio, 10 * cycle, (edit radio_now, time, is_listening) => {
-    if not is_listening or time % 10 >= 7 { return }
-    match kind {
+type Traffic = reports | damaged_frames | noise
+
+test "while some slots are quiet, a boat keeps out of those with a report, damage or noise" (
+  seed: Int,
+) {
+  traffic = each(Traffic.all)
+  log = run_listening(seed, 10 * cycle, (edit radio, tick) => {
+    if tick.time % 10 >= 7 { return }
+    match traffic {
       // This also announces the slots that end in 7, in good time for any choice.
-      0 => hear_from(edit radio_now, 2, fix_at(500, 0), next_in: 1001)
-      1 => expect radio_now.hear("static") fails :wrong_size
-      else => radio_now.hear_noise()
+      :reports => hear_from(edit radio, 2, fix_at(500, 0), next_in: 1001)
+      :damaged_frames => expect radio.hear("static") fails :wrong_size
+      :noise => radio.hear_noise()
     }
   })
 
   expect_promises_kept(log)
-  expect log.all(sent => sent.time % 10 >= if kind == 0 { 8 } else { 7 })
+  expect log.all(sent => sent.time % 10 >= if traffic is :reports { 8 } else { 7 })
 }
 
 test "on a full channel, a boat takes the slots of the farthest boats, and still moves on" (
   seed: Int,
 ) {
-  var radio = Radio.new(1, fix_at(0, 0), seed)
-  log = run(edit radio, 10 * cycle, (edit radio_now, time, is_listening) => {
+  log = run_listening(seed, 10 * cycle, (edit radio, tick) => {
     // Any window has two slots of the farthest boat.
-    boat = time % 25
-    if is_listening {
-      hear_from(edit radio_now, 100 + boat, fix_at(100 * boat, 0), next_in: 1000)
-    }
+    boat = tick.time % 25
+    hear_from(edit radio, 100 + boat, fix_at(100 * boat, 0), next_in: 1000)
   })
 
   expect_promises_kept(log)
   expect log.all(sent => sent.time % 25 == 24)
 }
 
-// Returns the times of a boat's first three reports. `give` is called in each slot where it
-// listens.
-fn first_three_times(seed: Int, give: fn(edit Radio, Int)) -> List<Int> {
-  var radio = Radio.new(1, fix_at(0, 0), seed)
-  log = run(edit radio, 3 * cycle, (edit radio_now, time, is_listening) => {
-    if is_listening { give(edit radio_now, time) }
-  })
-
-  log[..3].map(sent => sent.time)
-}
-
 test "a quiet slot is taken before a noisy one, and a noisy one before any boat's" (seed: Int) {
   (east, is_damaged, has_quiet_slots) = (each(50, 9000), each(false, true), each(false, true))
-  times = first_three_times(seed, (edit radio, time) => {
-    if has_quiet_slots and time % 10 == 0 { return }
-    if time % 2 == 1 {
+  times = first_three_times(seed, (edit radio, tick) => {
+    if has_quiet_slots and tick.time % 10 == 0 { return }
+    if tick.time % 2 == 1 {
       hear_from(edit radio, 8, fix_at(east, 0), next_in: 2)
     } else if is_damaged {
       expect radio.hear("static") fails :wrong_size
@@ -119,8 +129,8 @@ test "a quiet slot is taken before a noisy one, and a noisy one before any boat'
 }
 
 test "noise in a near boat's slot doesn't free it" (seed: Int) {
-  times = first_three_times(seed, (edit radio, time) => {
-    if time % 2 == 1 {
+  times = first_three_times(seed, (edit radio, tick) => {
+    if tick.time % 2 == 1 {
       hear_from(edit radio, 8, fix_at(50, 0), next_in: 2)
       radio.hear_noise()
     } else {
@@ -132,8 +142,8 @@ test "noise in a near boat's slot doesn't free it" (seed: Int) {
 }
 
 test "a slot with a ninth boat is taken after even a near boat's" (seed: Int) {
-  times = first_three_times(seed, (edit radio, time) => {
-    if time % 2 == 1 {
+  times = first_three_times(seed, (edit radio, tick) => {
+    if tick.time % 2 == 1 {
       hear_from(edit radio, 8, fix_at(50, 0), next_in: 2)
     } else {
       for boat in 9..18 { hear_from(edit radio, boat, fix_at(9000, 0), next_in: 2) }
@@ -144,13 +154,12 @@ test "a slot with a ninth boat is taken after even a near boat's" (seed: Int) {
 }
 
 test "a slot whose reservation ran out while the boat first listened is free" (seed: Int) {
-  var radio = Radio.new(1, fix_at(0, 0), seed)
-  log = run(edit radio, cycle + 851, (edit radio_now, time, _) => {
-    if time % 10 == 9 and time < cycle - 1 {
+  log = run_listening(seed, cycle + 851, (edit radio, tick) => {
+    if tick.time % 10 == 9 and tick.time < cycle - 1 {
       // A near boat announces each slot that ends in 0, and nothing is heard there.
-      hear_from(edit radio_now, 3, fix_at(50, 0), next_in: 1)
-    } else if time % 10 != 0 {
-      hear_from(edit radio_now, 2, fix_at(9000, 0), next_in: 1000)
+      hear_from(edit radio, 3, fix_at(50, 0), next_in: 1)
+    } else if tick.time % 10 != 0 {
+      hear_from(edit radio, 2, fix_at(9000, 0), next_in: 1000)
     }
   })
 
@@ -179,14 +188,15 @@ test "another boat's reservation runs out on time in a slot where this one trans
 
 test "a shared slot goes to the boat that's nearest to where this one is now" {
   (east, nearest) = each((1000, u16(2)), (5000, u16(3)))
-  frames = [
-    report_from(2, fix_at(2000, 0), next_in: 100).encode(),
-    report_from(3, fix_at(4000, 0), next_in: 100).encode(),
-  ]
+  others = [(2, fix_at(2000, 0)), (3, fix_at(4000, 0))]
   var radio = Radio.new(1, fix_at(0, 0), 1)
   radio.set_fix(fix_at(east, 0))
   _ = radio.next_slot()
-  for at in each([0, 1], [1, 0]) { _ = radio.hear(frames[at]) }
+  for at in each([0, 1], [1, 0]) {
+    (boat, fix) = others[at]
+    hear_from(edit radio, boat, fix, next_in: 100)
+  }
+
   expect radio.map.occupancy(radio.now, radio.fix.position) == :owned(nearest)
   expect radio.map.occupancy((radio.now + 100) % cycle, radio.fix.position) == :owned(nearest)
 }
@@ -222,9 +232,9 @@ test "a boat speeds up from its next report, and hands the extra slots back with
   seed: Int,
 ) {
   var radio = Radio.new(1, fix_at(0, 0), seed)
-  log = run(edit radio, 9 * cycle, (edit radio_now, time, _) => {
-    if time == 3 * cycle - 1 { radio_now.set_fix(quickest_at(0, 0)) }
-    if time == 5 * cycle - 1 { radio_now.set_fix(fix_at(0, 0)) }
+  log = run_with(edit radio, 9 * cycle, (edit running, tick) => {
+    if tick.time == 3 * cycle - 1 { running.set_fix(quickest_at(0, 0)) }
+    if tick.time == 5 * cycle - 1 { running.set_fix(fix_at(0, 0)) }
   })
 
   expect_promises_kept(log)
@@ -247,7 +257,7 @@ test "a new radio is off standby, and on it reports 12 times a minute once it ha
   radio.set_standby(true)
   expect radio.is_on_standby
 
-  log = run(edit radio, 14 * cycle, (edit _, _, _) => {})
+  log = run(edit radio, 14 * cycle)
   expect_promises_kept(log)
   expect log[0].time < cycle + 850 and log.size > 140
   expect log.all(sent => 151 <= sent.report.next_in <= 249)
@@ -259,12 +269,12 @@ test "a new radio is off standby, and on it reports 12 times a minute once it ha
 test "a new fix leaves a boat on standby, and turning doubles its pace" (seed: Int) {
   (turn_rate, interval) = each((29, 200), (-29, 200), (30, 100), (-30, 100))
   var radio = on_standby(fix_at(0, 0, speed: 9, turn_rate: turn_rate), seed)
-  log = run(edit radio, 6 * cycle, (edit radio_now, time, _) => {
-    if time % 40 == 0 {
-      radio_now.set_fix(fix_at(time / 40, 0, speed: 9, turn_rate: turn_rate))
+  log = run_with(edit radio, 6 * cycle, (edit running, tick) => {
+    if tick.time % 40 == 0 {
+      running.set_fix(fix_at(tick.time / 40, 0, speed: 9, turn_rate: turn_rate))
     }
 
-    expect radio_now.is_on_standby
+    expect running.is_on_standby
   })
 
   expect_promises_kept(log)
@@ -273,13 +283,13 @@ test "a new fix leaves a boat on standby, and turning doubles its pace" (seed: I
 
 test "standby starts with the report that's already announced" (seed: Int) {
   var radio = Radio.new(1, fix_at(0, 0), seed)
-  before = run(edit radio, 12 * cycle, (edit _, _, _) => {})
+  before = run(edit radio, 12 * cycle)
   expect before.all(sent => 751 <= sent.report.next_in <= 849)
 
   // Time 0 is the slot after this report.
   last = radio.run_to_report()
-  after = run(edit radio, 10 * cycle, (edit radio_now, time, _) => {
-    if time == 0 { radio_now.set_standby(true) }
+  after = run_with(edit radio, 10 * cycle, (edit running, tick) => {
+    if tick.time == 0 { running.set_standby(true) }
   })
 
   expect last.next_in >= 751 and after[0].time == last.next_in - 1
@@ -290,10 +300,11 @@ test "a boat that's taken off standby uses each extra slot once more, to give it
   off_at = 10 * cycle
   var radio = on_standby(fix_at(0, 0), seed), extras = List<Slot>(), released = List<Slot>()
   start = radio.now
-  log = run(edit radio, off_at + 4 * cycle, (edit radio_now, time, _) => {
-    if time != off_at - 1 { return }
-    radio_now.set_standby(false)
-    for window, lease in radio_now.leases.by_window {
+  log = run_with(edit radio, off_at + 4 * cycle, (edit running, tick) => {
+    if tick.time != off_at - 1 { return }
+    running.set_standby(false)
+    for window, lease in running.leases.by_window {
+      // The idle pace keeps every eighth window.
       if window % 8 != 0 and lease is :held(place, _) { extras.push(slot_at(window, place)) }
     }
   })
@@ -316,8 +327,8 @@ test "a boat that's taken off standby uses each extra slot once more, to give it
 test "a boat on standby doesn't report less often as it moves off" (seed: Int) {
   speed = each(10, 69, 70)
   var radio = on_standby(fix_at(0, 0), seed)
-  log = run(edit radio, 6 * cycle, (edit radio_now, time, _) => {
-    if time == 3 * cycle { radio_now.set_fix(fix_at(0, 0, speed: speed)) }
+  log = run_with(edit radio, 6 * cycle, (edit running, tick) => {
+    if tick.time == 3 * cycle { running.set_fix(fix_at(0, 0, speed: speed)) }
   })
 
   expect_promises_kept(log)
@@ -326,22 +337,22 @@ test "a boat on standby doesn't report less often as it moves off" (seed: Int) {
 
 test "asking for what's already so changes no frame" (seed: Int) {
   var once = Radio.new(1, fix_at(0, 0), seed), twice = Radio.new(1, fix_at(0, 0), seed)
-  expected = run(edit once, 6 * cycle, (edit radio_now, time, _) => {
-    if time == 3 * cycle { radio_now.set_standby(true) }
+  expected = run_with(edit once, 6 * cycle, (edit running, tick) => {
+    if tick.time == 3 * cycle { running.set_standby(true) }
   })
 
-  expect expected == run(edit twice, 6 * cycle, (edit radio_now, time, _) => {
-    radio_now.set_standby(time >= 3 * cycle)
-    if time == 3 * cycle { radio_now.set_standby(true) }
+  expect expected == run_with(edit twice, 6 * cycle, (edit running, tick) => {
+    running.set_standby(tick.time >= 3 * cycle)
+    if tick.time == 3 * cycle { running.set_standby(true) }
   })
 }
 
 test "going on standby and off again between two reports changes no frame" (seed: Int) {
   var radio = Radio.new(1, fix_at(0, 0), seed), reported_at: Int? = none
-  log = run(edit radio, 6 * cycle, (edit radio_now, time, is_listening) => {
-    if not is_listening { reported_at = time }
-    if reported_at == time - 1 { radio_now.set_standby(true) }
-    if reported_at == time - 750 { radio_now.set_standby(false) }
+  log = run_with(edit radio, 6 * cycle, (edit running, tick) => {
+    if not tick.is_listening { reported_at = tick.time }
+    if reported_at == tick.time - 1 { running.set_standby(true) }
+    if reported_at == tick.time - 750 { running.set_standby(false) }
   })
 
   expect log == run_alone(seed, 6)
@@ -350,7 +361,7 @@ test "going on standby and off again between two reports changes no frame" (seed
 test "at 10 knots, standby changes no frame" (seed: Int) {
   fix = fix_at(0, 0, speed: 100, turn_rate: each(0, 30))
   var radio = on_standby(fix, seed)
-  expect run(edit radio, 10 * cycle, (edit _, _, _) => {}) == run_alone(seed, 10, fix)
+  expect run(edit radio, 10 * cycle) == run_alone(seed, 10, fix)
 }
 
 // The boat keeps a fix, and stays on or off standby, for up to about a cycle.
@@ -370,19 +381,19 @@ test "a boat keeps its promises however it moves, and whatever it hears" (
   var radio = Radio.new(1, quickest_at(0, 0), seed), rng = random.new(seed)
   traffic = 1 + rng.below(8)
   var sent_on_standby = Set<Int>()
-  log = run(edit radio, end + 2 * cycle, (edit radio_now, time, is_listening) => {
-    if radio_now.is_on_standby and not is_listening { sent_on_standby.add(time) }
-    if changes.get(time) is some(leg) {
-      radio_now.set_fix(leg.fix)
-      radio_now.set_standby(leg.is_on_standby)
+  log = run_with(edit radio, end + 2 * cycle, (edit running, tick) => {
+    if running.is_on_standby and not tick.is_listening { sent_on_standby.add(tick.time) }
+    if changes.get(tick.time) is some(leg) {
+      running.set_fix(leg.fix)
+      running.set_standby(leg.is_on_standby)
     }
 
     // This includes the boat's own number, and frames that come while it's transmitting.
     match rng.below(traffic) {
       0 => {}
-      1 => radio_now.hear_noise()
+      1 => running.hear_noise()
       else => hear_from(
-        edit radio_now,
+        edit running,
         rng.below(50),
         fix_at(rng.below(9000), 0),
         next_in: rng.between(1, 1023),
@@ -398,19 +409,19 @@ test "a boat keeps its promises however it moves, and whatever it hears" (
 // A checksum of all that a boat sends in 20 cycles, and when, as it moves about in heavy traffic.
 fn checksum_of_a_busy_run(seed: Int, turn_rates: [Int] = [0], has_noise: Bool = true) -> u32 {
   var radio = Radio.new(1, quickest_at(0, 0), seed), rng = random.new(seed), on_air = List<u8>()
-  log = run(edit radio, 20 * cycle, (edit radio_now, time, _) => {
-    if time % 1000 == 0 {
-      turn_rate = turn_rates[time / 1000 % turn_rates.size]
-      radio_now.set_fix(fix_at(rng.below(9000), 0, speed: rng.below(100), turn_rate: turn_rate))
+  log = run_with(edit radio, 20 * cycle, (edit running, tick) => {
+    if tick.time % 1000 == 0 {
+      turn_rate = turn_rates[tick.time / 1000 % turn_rates.size]
+      running.set_fix(fix_at(rng.below(9000), 0, speed: rng.below(100), turn_rate: turn_rate))
     }
 
     match rng.below(20) {
       0 | 1 if not has_noise => {}
-      0 => radio_now.hear_noise()
-      1 => expect radio_now.hear("static") fails :wrong_size
+      0 => running.hear_noise()
+      1 => expect running.hear("static") fails :wrong_size
       // Each boat is heard seldom, so that some hold slots for minutes after their last report.
       else => hear_from(
-        edit radio_now,
+        edit running,
         rng.below(4096),
         fix_at(rng.below(9000), 0),
         next_in: rng.between(1, 1023),
@@ -426,7 +437,7 @@ fn checksum_of_a_busy_run(seed: Int, turn_rates: [Int] = [0], has_noise: Bool = 
   crc.crc32c(0, on_air)
 }
 
-test "a radio that's given no noise or damaged frame gives the frames that it always has" {
+test "a radio that's given no noise or damaged frame sends the frames that were recorded for it" {
   straight = [1, 2, 3].map(seed => checksum_of_a_busy_run(seed, has_noise: false))
   turning =
     [1, 2, 3].map(seed => checksum_of_a_busy_run(seed, [0, 30, -29, 29, -30], has_noise: false))

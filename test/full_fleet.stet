@@ -37,10 +37,10 @@ fn main() {
         time >= slots_per_cycle
       }
 
-      is_overdue = cycles_left.get((boat, time - slots_per_cycle)) is some(before)
+      has_overstayed = cycles_left.get((boat, time - slots_per_cycle)) is some(before)
         and report.cycles_left >= before
       is_slow = report.next_in >= 150
-      if is_overdue or is_slow or not is_on_time { fail BrokenPromise { boat, time } }
+      if has_overstayed or is_slow or not is_on_time { fail BrokenPromise { boat, time } }
       next_due[boat] = time + report.next_in
       cycles_left[(boat, time)] = report.cycles_left
     }

@@ -1,8 +1,12 @@
+// Tests of a whole radio, by topic. Those of its contacts and warnings are in lookout.tests.
+
 import crc
 
 import ./test/samples { fix_at, hear_from, quickest_at, report_from }
 
 const cycle = 2400
+
+// --- Running a radio ---
 
 // Time is counted in calls of `next_slot`, from 0.
 data Sent { time: Int, report: Report }
@@ -45,6 +49,22 @@ fn first_three_times(seed: Int, give: fn(edit Radio, Tick)) -> List<Int> {
   run_listening(seed, 3 * cycle, give)[..3].map(sent => sent.time)
 }
 
+fn Radio.run_to_report(edit self) -> Report {
+  loop {
+    if @next_slot() is some(frame) { return Report.decode(frame) }
+  }
+}
+
+fn on_standby(fix: Fix, seed: Int) -> Radio {
+  var radio = Radio.new(1, fix, seed)
+  radio.set_standby(true)
+  radio
+}
+
+fn gaps(log: [Sent], from: Int, to: Int) -> List<Int> {
+  log.filter(sent => from <= sent.time < to).map(sent => sent.report.next_in)
+}
+
 // Checks a boat against its own announcements, using only what it put on the air.
 fn expect_promises_kept(log: [Sent]) {
   expect cycle <= log[0].time <= cycle + 850
@@ -58,6 +78,8 @@ fn expect_promises_kept(log: [Sent]) {
     }
   }
 }
+
+// --- Joining ---
 
 test "a boat listens for a cycle, and then does what it announces" (seed: Int) {
   log = run_alone(seed, 12)
@@ -79,6 +101,21 @@ test "boats that start together with one seed begin at different times, with sta
   expect expiries == Set.of([2, 3, 4, 5, 6, 7])
 }
 
+test "a slot whose reservation ran out while the boat first listened is free" (seed: Int) {
+  log = run_listening(seed, cycle + 851, (edit radio, tick) => {
+    if tick.time % 10 == 9 and tick.time < cycle - 1 {
+      // A near boat announces each slot that ends in 0, and nothing is heard there.
+      hear_from(edit radio, 3, fix_at(50, 0), next_in: 1)
+    } else if tick.time % 10 != 0 {
+      hear_from(edit radio, 2, fix_at(9000, 0), next_in: 1000)
+    }
+  })
+
+  expect log[0].time % 10 == 0
+}
+
+// --- Choosing a slot ---
+
 type Traffic = reports | damaged_frames | noise
 
 test "while some slots are quiet, a boat keeps out of those with a report, damage or noise" (
@@ -97,19 +134,6 @@ test "while some slots are quiet, a boat keeps out of those with a report, damag
 
   expect_promises_kept(log)
   expect log.all(sent => sent.time % 10 >= if traffic is :reports { 8 } else { 7 })
-}
-
-test "on a full channel, a boat takes the slots of the farthest boats, and still moves on" (
-  seed: Int,
-) {
-  log = run_listening(seed, 10 * cycle, (edit radio, tick) => {
-    // Any window has two slots of the farthest boat.
-    boat = tick.time % 25
-    hear_from(edit radio, 100 + boat, fix_at(100 * boat, 0), next_in: 1000)
-  })
-
-  expect_promises_kept(log)
-  expect log.all(sent => sent.time % 25 == 24)
 }
 
 test "a quiet slot is taken before a noisy one, and a noisy one before any boat's" (seed: Int) {
@@ -141,6 +165,19 @@ test "noise in a near boat's slot doesn't free it" (seed: Int) {
   expect times.all(time => time % 2 == 0)
 }
 
+test "on a full channel, a boat takes the slots of the farthest boats, and still moves on" (
+  seed: Int,
+) {
+  log = run_listening(seed, 10 * cycle, (edit radio, tick) => {
+    // Any window has two slots of the farthest boat.
+    boat = tick.time % 25
+    hear_from(edit radio, 100 + boat, fix_at(100 * boat, 0), next_in: 1000)
+  })
+
+  expect_promises_kept(log)
+  expect log.all(sent => sent.time % 25 == 24)
+}
+
 test "a slot with a ninth boat is taken after even a near boat's" (seed: Int) {
   times = first_three_times(seed, (edit radio, tick) => {
     if tick.time % 2 == 1 {
@@ -153,24 +190,7 @@ test "a slot with a ninth boat is taken after even a near boat's" (seed: Int) {
   expect times.all(time => time % 2 == 1)
 }
 
-test "a slot whose reservation ran out while the boat first listened is free" (seed: Int) {
-  log = run_listening(seed, cycle + 851, (edit radio, tick) => {
-    if tick.time % 10 == 9 and tick.time < cycle - 1 {
-      // A near boat announces each slot that ends in 0, and nothing is heard there.
-      hear_from(edit radio, 3, fix_at(50, 0), next_in: 1)
-    } else if tick.time % 10 != 0 {
-      hear_from(edit radio, 2, fix_at(9000, 0), next_in: 1000)
-    }
-  })
-
-  expect log[0].time % 10 == 0
-}
-
-fn Radio.run_to_report(edit self) -> Report {
-  loop {
-    if @next_slot() is some(frame) { return Report.decode(frame) }
-  }
-}
+// --- Other boats' reservations ---
 
 test "another boat's reservation runs out on time in a slot where this one transmits" (seed: Int) {
   var radio = Radio.new(1, fix_at(0, 0), seed)
@@ -212,9 +232,22 @@ test "a report with the radio's own boat number reserves slots like any other, b
   expect radio.contact(1) is none
 }
 
-fn gaps(log: [Sent], from: Int, to: Int) -> List<Int> {
-  log.filter(sent => from <= sent.time < to).map(sent => sent.report.next_in)
+test "dropping a contact doesn't end its reservations" {
+  var radio = Radio.new(1, fix_at(0, 0), 1)
+  _ = radio.next_slot()
+  hear_from(edit radio, 7, fix_at(700, 0), cycles_left: 7)
+  slot = radio.now
+  for cycles in 1..=8 {
+    for _ in 1..cycle { _ = radio.next_slot() }
+    expected: slot_map.Occupancy = if cycles <= 7 { :owned(7) } else { :free(:quiet) }
+    expect radio.map.occupancy(slot, radio.fix.position) == expected
+    expect radio.map.squared_distance(7, radio.fix.position) == 700 * 700
+    _ = radio.next_slot()
+    expect (radio.contact(7) is none) == (cycles >= 5)
+  }
 }
+
+// --- Pace ---
 
 test "a boat's reports are evenly spaced, to within a window" (seed: Int) {
   (fix, interval) = each(
@@ -243,11 +276,7 @@ test "a boat speeds up from its next report, and hands the extra slots back with
   expect gaps(log, 6 * cycle, 9 * cycle).all(gap => gap > 750)
 }
 
-fn on_standby(fix: Fix, seed: Int) -> Radio {
-  var radio = Radio.new(1, fix, seed)
-  radio.set_standby(true)
-  radio
-}
+// --- Standby ---
 
 test "a new radio is off standby, and on it reports 12 times a minute once it has listened" (
   seed: Int,
@@ -364,6 +393,8 @@ test "at 10 knots, standby changes no frame" (seed: Int) {
   expect run(edit radio, 10 * cycle) == run_alone(seed, 10, fix)
 }
 
+// --- Any voyage ---
+
 // The boat keeps a fix, and stays on or off standby, for up to about a cycle.
 data Leg { fix: Fix, is_on_standby: Bool, tens_of_slots: u8 }
 type Voyage = List<Leg> where it.size <= 24
@@ -405,6 +436,8 @@ test "a boat keeps its promises however it moves, and whatever it hears" (
   expect log.all(sent => 50 < sent.report.next_in < 850)
   expect log.all(sent => sent.report.next_in < 250 or not sent_on_standby.has(sent.time))
 }
+
+// --- Recorded runs ---
 
 // A checksum of all that a boat sends in 20 cycles, and when, as it moves about in heavy traffic.
 fn checksum_of_a_busy_run(seed: Int, turn_rates: [Int] = [0], has_noise: Bool = true) -> u32 {
@@ -450,19 +483,4 @@ test "noise in every free slot changes no frame" {
   (seed, turn_rates) = (each(1..=3), each<List<Int>>([0], [0, 30, -29, 29, -30]))
   expect checksum_of_a_busy_run(seed, turn_rates, has_noise: true)
     == checksum_of_a_busy_run(seed, turn_rates, has_noise: false)
-}
-
-test "dropping a contact doesn't end its reservations" {
-  var radio = Radio.new(1, fix_at(0, 0), 1)
-  _ = radio.next_slot()
-  hear_from(edit radio, 7, fix_at(700, 0), cycles_left: 7)
-  slot = radio.now
-  for cycles in 1..=8 {
-    for _ in 1..cycle { _ = radio.next_slot() }
-    expected: slot_map.Occupancy = if cycles <= 7 { :owned(7) } else { :free(:quiet) }
-    expect radio.map.occupancy(slot, radio.fix.position) == expected
-    expect radio.map.squared_distance(7, radio.fix.position) == 700 * 700
-    _ = radio.next_slot()
-    expect (radio.contact(7) is none) == (cycles >= 5)
-  }
 }

@@ -199,3 +199,8 @@ test "a harbor has room for every boat number, and no more" {
   for boat in 0..4096 { expect harbor.launch(fix_at(0, 0)) == boat }
   expect harbor.launch(fix_at(0, 0)) fails FleetFull {}
 }
+
+test "a full fleet is shown in words" {
+  full = FleetFull {}
+  expect "{full}" == "every boat number is in use"
+}

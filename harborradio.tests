@@ -114,6 +114,13 @@ test "a slot whose reservation ran out while the boat first listened is free" (s
   expect log[0].time % 10 == 0
 }
 
+test "a radio that misses every slot still joins, just as one that hears nothing does" (seed: Int) {
+  var radio = Radio.new(1, fix_at(0, 0), seed)
+  log = run_with(edit radio, 5 * cycle, (edit running, _) => running.hear_noise())
+  expect 2400 <= log[0].time <= 3249
+  expect log == run_alone(seed, 5)
+}
+
 // --- Choosing a slot ---
 
 type Traffic = reports | damaged_frames | noise

@@ -3,7 +3,7 @@
 import random
 
 import ./harborradio { Radio }
-import ./report { Report }
+import ./report { Report, with_checksum }
 import ./test/samples { fix_at, hear_from, report_from }
 
 fn switch_on(fix: Fix = fix_at(0, 0)) -> Radio {
@@ -70,6 +70,28 @@ test "noise and damaged frames make no contact" {
   radio.hear_noise()
   hear_damaged(edit radio, 7, fix_at(30, 40))
   expect every boat in 0..4096 { radio.contact(u16(boat)) is none }
+}
+
+test "an old frame that's heard again is believed" {
+  var radio = switch_on()
+  hear_from(edit radio, 7, fix_at(1000, 0))
+  wait(edit radio, 200)
+  hear_from(edit radio, 7, fix_at(200, 0))
+  wait(edit radio, 200)
+  hear_from(edit radio, 7, fix_at(1000, 0))
+  expect freshness(radio, 7) == (fix_at(1000, 0), 0, Standing.current)
+}
+
+test "a frame with a good checksum and a course of 360 doesn't refresh a contact" {
+  var radio = switch_on()
+  hear_from(edit radio, 7, fix_at(1000, 0))
+  wait(edit radio, 201)
+
+  // No Fix can have that course, so it's written into the frame's second word.
+  frame = report_from(7, fix_at(200, 0, course: 0)).encode()
+  impossible = with_checksum(frame.load_le64(0), frame.load_le32(8) | (360 << 9))
+  expect radio.hear(impossible) fails :out_of_range
+  expect freshness(radio, 7) == (fix_at(1000, 0), 201, Standing.overdue)
 }
 
 test "a contact has the whole fix, even if it's heard before the first slot" (sent: Report) {
@@ -360,6 +382,26 @@ test "warnings are listed by the seconds shown, and then by number" {
   expect soonest(radio, 100, 300) == (3, [(6, 81), (4, 194), (9, 194)])
   expect soonest(radio, 100, 300, size: 2) == (3, [(6, 81), (4, 194)])
   expect soonest(radio, 100, 300, size: 0) == (3, [])
+}
+
+test "a lost boat's warning can come ahead of a current boat's, and take the only room" {
+  var radio = switch_on()
+  hear_from(edit radio, 7, fix_at(0, 200, speed: 100, course: 180))
+  wait(edit radio, 2400)
+  hear_from(edit radio, 5, fix_at(400, 0, speed: 100, course: 270))
+  expect radio.contact(7)?.standing == Standing.lost
+  expect radio.contact(5)?.standing == Standing.current
+  expect soonest(radio, 100, 300) == (2, [(7, 19), (5, 58)])
+  expect soonest(radio, 100, 300, size: 1) == (2, [(7, 19)])
+}
+
+test "a boat that misses the distance by under half a meter is warned of for when it's nearest" {
+  var radio = switch_on()
+  hear_from(edit radio, 7, fix_at(1000, 1142, speed: 100, course: 225))  // It misses by 100.4 m.
+  expect soonest(radio, 100, 300) == (1, [(7, 294)])
+  expect soonest(radio, 100, 294) == (1, [(7, 294)])
+  expect soonest(radio, 100, 293) == (0, [])
+  expect soonest(radio, 99, 300) == (0, [])
 }
 
 test "a distance and a time may be 0, or as large as an Int" {

@@ -42,7 +42,8 @@ test "a receiver that's stuck at one level isn't read as a report" {
   expect Report.decode([each(u8(0), u8(0xff)); frame_size]) fails
 }
 
-fn with_checksum(first: u64, second: u32) -> List<u8> {
+// A frame with any two words, under a checksum that matches them.
+pub fn with_checksum(first: u64, second: u32) -> List<u8> {
   var bytes = concat([first.le_bytes(), second.le_bytes()])
   bytes.put_le32(crc.crc32c(0, bytes))
   bytes
@@ -58,4 +59,10 @@ test "no two frames are read as the same report" (first: u64, second: u32) {
   bytes = with_checksum(first, second)
   report = Report.decode(bytes) catch :out_of_range { return }
   expect report.encode()[..] == bytes
+}
+
+test "each kind of damage is shown in words" {
+  expect "{Damaged.wrong_size}" == "the frame isn't 16 bytes long"
+  expect "{Damaged.bad_checksum}" == "the frame doesn't match its checksum"
+  expect "{Damaged.out_of_range}" == "the frame has an impossible course or next slot"
 }

@@ -85,6 +85,18 @@ test "eight boats in one slot are told apart, and a ninth makes its owner unknow
   expect map.forecast(5) == [:unknown_owner, :unknown_owner, :owned(110), :owned(110)]
 }
 
+test "a ninth boat that leaves early keeps the owner unknown for as long as it first announced" {
+  var map = SlotMap.new()
+  for boat in 101..=108 {
+    map.record(5, report_from(boat, fix_at(1000 - boat, 0), cycles_left: 3))
+  }
+
+  map.record(5, report_from(109, fix_at(2000, 0), cycles_left: 2))
+  map.begin(5)
+  map.record(5, report_from(109, fix_at(2000, 0), cycles_left: 0))
+  expect map.forecast(5) == [:unknown_owner, :owned(108)]
+}
+
 test "noise is remembered for one cycle, but neither occupies a slot nor hides its owner" {
   var map = SlotMap.new()
   map.record_noise(4)

@@ -19,6 +19,7 @@ import ./fix
 import ./leases { Lease, Leases }
 import ./lookout
 import ./pace { Pace, promised_rate }
+import ./ranked_list { is_front_of_list }
 import ./report
 import ./selection { is_fair_choice }
 import ./sightings { Sightings }
@@ -173,7 +174,7 @@ pub fn Radio.contact(self, boat: BoatId) -> Contact? {
 pub fn Radio.contacts(self, edit room: [Contact?]) -> Int {
   claim never allocates
   claim terminates
-  claim lookout.is_front_of_list(
+  claim is_front_of_list(
     room,
     result,
     boat => @contact(boat),
@@ -189,7 +190,7 @@ pub fn Radio.contacts(self, edit room: [Contact?]) -> Int {
 pub fn Radio.warnings(self, meters: Limit, seconds: Limit, edit room: [Warning?]) -> Int {
   claim never allocates
   claim terminates
-  claim lookout.is_front_of_list(
+  claim is_front_of_list(
     room,
     result,
     boat => lookout.warning(@sightings, @fix, boat, meters, seconds),

@@ -1,5 +1,5 @@
 // Sorts without allocating. lib/sorted's `sort_unstable` does that too, but it doesn't claim that
-// its result is in order, which the proofs about the lookout's lists need.
+// its result is in order, which the proofs in ranked_list.stet need.
 
 must not panic
 

@@ -5,8 +5,8 @@ must not panic
 
 import ./approach { Approach, Estimate, Limit, Whole }
 import ./fix { Fix }
-import ./heapsort
-import ./report { BoatId, max_boats }
+import ./ranked_list { is_front_of_list }
+import ./report { BoatId }
 import ./sightings { Age, Sighting, Sightings }
 
 const lost_age = 2400
@@ -141,7 +141,11 @@ pub fn contacts(heard: Sightings, ours: Fix, edit room: [Contact?]) -> Int {
     found => (found.distance, found.boat),
   )
 
-  list(edit room, boat => contact(heard, ours, boat), found => (found.distance, found.boat))
+  ranked_list.fill(
+    edit room,
+    boat => contact(heard, ours, boat),
+    found => (found.distance, found.boat),
+  )
 }
 
 pub fn warnings(
@@ -158,106 +162,9 @@ pub fn warnings(
     found => (found.seconds, found.contact.boat),
   )
 
-  list(
+  ranked_list.fill(
     edit room,
     boat => warning(heard, ours, boat, meters, seconds),
     found => (found.seconds, found.contact.boat),
   )
-}
-
-// Fills the room with the boats' entries, in the order of their ranks, and empties what's left of
-// it. Returns how many entries there are in all.
-fn list<Entry: Plain>(
-  edit room: [Entry?],
-  entry_of: pure fn(BoatId) -> Entry?,
-  rank: pure fn(Entry) -> (Whole, BoatId),
-) -> Int {
-  proved require every boat: BoatId {
-    if entry_of(boat) is some(entry) { rank(entry).1 == boat }
-  }
-
-  claim is_front_of_list(room, result, entry_of, rank)
-
-  // Each key is a rank in one number, which is less to move than an entry.
-  var keys = [0; max_boats], count = 0
-  for boat in 0..max_boats {
-    invariant count == range_list(0, boat).count(other => has_entry(other, entry_of))
-    invariant every i in 0..count {
-      keys[i] >= 0 and keys[i] % max_boats < boat and is_key(keys[i], entry_of, rank)
-    }
-
-    invariant keys[..count].all_distinct(key => key)
-    invariant every other: BoatId {
-      if other < boat and entry_of(other) is some(entry) {
-        keys[..count].has(rank(entry).0 * max_boats + other)
-      }
-    }
-
-    entry = entry_of(u16(boat)) else continue
-    keys[count] = rank(entry).0 * max_boats + boat
-    count += 1
-  }
-
-  heapsort.sort(edit keys[..count])
-  prove every i in 0..count { is_key(keys[i], entry_of, rank) }
-  prove every i in 0..count {
-    every j in i + 1..count { keys[i] < keys[j] }
-  }
-
-  prove every other: BoatId {
-    if entry_of(other) is some(entry) { keys[..count].has(rank(entry).0 * max_boats + other) }
-  }
-
-  for at in 0..room.size {
-    invariant every i in 0..at {
-      room[i] == if i < count { entry_of(u16(keys[i] % max_boats)) } else { none }
-    }
-
-    room[at] = if at < count { entry_of(u16(keys[at] % max_boats)) } else { none }
-  }
-
-  count
-}
-
-spec fn has_entry<Entry: Exact>(boat: Int, entry_of: fn(BoatId) -> Entry?) -> Bool {
-  0 <= boat < max_boats and entry_of(u16(boat)) is not none
-}
-
-spec fn is_key<Entry: Exact>(
-  key: Int,
-  entry_of: fn(BoatId) -> Entry?,
-  rank: fn(Entry) -> (Whole, BoatId),
-) -> Bool {
-  key >= 0
-    and entry_of(u16(key % max_boats)) is some(entry)
-    and key == rank(entry).0 * max_boats + rank(entry).1
-}
-
-// Whether the count is of all the boats that have an entry, and the room has the first of those.
-pub spec fn is_front_of_list<Entry: Exact>(
-  room: [Entry?],
-  count: Int,
-  entry_of: fn(BoatId) -> Entry?,
-  rank: fn(Entry) -> (Whole, BoatId),
-) -> Bool {
-  count == range_list(0, max_boats).count(boat => has_entry(boat, entry_of))
-    and every i in 0..room.size {
-      if room[i] is some(entry) {
-        i < count and identical(entry_of(rank(entry).1), room[i])
-      } else {
-        i >= count
-      }
-    }
-    and every j in 0..room.size {
-      every i in 0..j {
-        if room[i] is some(first) and room[j] is some(second) { rank(first) < rank(second) }
-      }
-    }
-    and every boat: BoatId {
-      if entry_of(boat) is some(entry) {
-        any i in 0..room.size { identical(room[i], entry_of(boat)) }
-          or (count > room.size
-            and every i in 0..room.size { room[i] is some(listed) and rank(listed) < rank(entry) })
-      }
-    }
 }

@@ -5,12 +5,13 @@ must not panic
 
 import ./approach { Approach, Estimate, Limit, Whole }
 import ./fix { Fix }
+import ./pace { underway_speed }
 import ./ranked_list { is_front_of_list }
 import ./report { BoatId }
 import ./sightings { Age, Sighting, Sightings }
 
+const just_heard: Age = 0
 const lost_age = 2400
-const moored_under = 10  // 1 knot
 
 // A contact is overdue once the slot that it announced for its next report has passed.
 pub type Standing = current | overdue | lost
@@ -55,13 +56,13 @@ fn Contact.of(boat: BoatId, sighting: Sighting, approach: Approach) -> Contact {
   }
 }
 
-pub fn contact(heard: Sightings, ours: Fix, boat: BoatId) -> Contact? {
-  sighting = try heard.get(boat)
+pub fn contact(sightings: Sightings, ours: Fix, boat: BoatId) -> Contact? {
+  sighting = try sightings.get(boat)
   Contact.of(boat, sighting, Approach.of(ours, sighting.fix, sighting.age))
 }
 
 pub fn warning(
-  heard: Sightings,
+  sightings: Sightings,
   ours: Fix,
   boat: BoatId,
   meters: Limit,
@@ -69,10 +70,12 @@ pub fn warning(
 ) -> Warning? {
   // The speed is written out, so that a slip in the constant can't change the claims too.
   spec is_either_under_way =
-    contact(heard, ours, boat) is some(found) and (ours.speed >= 10 or found.fix.speed >= 10)
+    contact(sightings, ours, boat) is some(found) and (ours.speed >= 10 or found.fix.speed >= 10)
 
   claim if result is some(given) {
-    is_either_under_way and given.contact == contact(heard, ours, boat) and given.seconds <= seconds
+    is_either_under_way
+      and given.contact == contact(sightings, ours, boat)
+      and given.seconds <= seconds
   }
 
   // Only a boat that has gone unheard is warned of while its estimate stays clear.
@@ -81,11 +84,11 @@ pub fn warning(
     found.distance <= meters
       or (found.is_closing and found.least_distance <= meters)
       or (found.standing is not :current
-        and Approach.of(ours, found.fix, 0).least_distance <= meters)
+        and Approach.of(ours, found.fix, age: 0).least_distance <= meters)
   }
 
   // A skipper is never shown a boat that's too near, or soon will be, without a warning of it.
-  claim if is_either_under_way and contact(heard, ours, boat) is some(found) {
+  claim if is_either_under_way and contact(sightings, ours, boat) is some(found) {
     if found.distance <= meters {
       result is some(given) and given.seconds == 0
     } else if found.least_distance <= meters and found.seconds_to_least < seconds {
@@ -93,19 +96,22 @@ pub fn warning(
     }
   }
 
-  sighting = try heard.get(boat)
+  sighting = try sightings.get(boat)
 
   // Moored neighbors would raise warnings all day.
-  if ours.speed < moored_under and sighting.fix.speed < moored_under { return none }
-  approach = Approach.of(ours, sighting.fix, sighting.age)
-  var until = seconds_to_warn_of(approach, meters, seconds)
+  if ours.speed < underway_speed and sighting.fix.speed < underway_speed { return none }
+  estimated = Approach.of(ours, sighting.fix, sighting.age)
+  until = seconds_to_warn_of(estimated, meters, seconds)
+    else seconds_by_last_report(ours, sighting, meters, seconds)
 
-  // A boat that has gone unheard may have slowed, and still be where it was last heard.
-  if until is none and standing_of(sighting) is not :current {
-    until = seconds_to_warn_of(Approach.of(ours, sighting.fix, 0), meters, seconds)
-  }
+  Warning { contact: Contact.of(boat, sighting, estimated), seconds: try until }
+}
 
-  Warning { contact: Contact.of(boat, sighting, approach), seconds: try until }
+// A boat that has gone unheard may have slowed, and still be where it was last heard. So it's
+// judged again as though its last report were new. A current boat isn't.
+fn seconds_by_last_report(ours: Fix, sighting: Sighting, meters: Limit, seconds: Limit) -> Whole? {
+  if standing_of(sighting) is :current { return none }
+  seconds_to_warn_of(Approach.of(ours, sighting.fix, just_heard), meters, seconds)
 }
 
 // Returns none unless the boat is within the distance in time.
@@ -133,23 +139,23 @@ pub proof fn silence_never_clears_a_warning(
   claim warning(later, ours, boat, meters, seconds) is not none
 }
 
-pub fn contacts(heard: Sightings, ours: Fix, edit room: [Contact?]) -> Int {
+pub fn contacts(sightings: Sightings, ours: Fix, edit room: [Contact?]) -> Int {
   claim is_front_of_list(
     room,
     result,
-    boat => contact(heard, ours, boat),
+    boat => contact(sightings, ours, boat),
     found => (found.distance, found.boat),
   )
 
   ranked_list.fill(
     edit room,
-    boat => contact(heard, ours, boat),
+    boat => contact(sightings, ours, boat),
     found => (found.distance, found.boat),
   )
 }
 
 pub fn warnings(
-  heard: Sightings,
+  sightings: Sightings,
   ours: Fix,
   meters: Limit,
   seconds: Limit,
@@ -158,13 +164,13 @@ pub fn warnings(
   claim is_front_of_list(
     room,
     result,
-    boat => warning(heard, ours, boat, meters, seconds),
+    boat => warning(sightings, ours, boat, meters, seconds),
     found => (found.seconds, found.contact.boat),
   )
 
   ranked_list.fill(
     edit room,
-    boat => warning(heard, ours, boat, meters, seconds),
+    boat => warning(sightings, ours, boat, meters, seconds),
     found => (found.seconds, found.contact.boat),
   )
 }

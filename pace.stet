@@ -8,9 +8,11 @@ must not panic
 import ./channel { Window, slots_per_cycle, windows_per_cycle }
 import ./fix { Fix }
 
-const underway_speed = 10  // 1 knot
-const fast_speed = 70      // 7 knots
-const turning_rate = 30    // degrees a minute
+// A boat under 1 knot counts as moored, both here and for the lookout's warnings.
+internal const underway_speed = 10
+
+const fast_speed = 70    // 7 knots
+const turning_rate = 30  // degrees a minute
 
 // Each pace doubles the one before, so a boat that changes pace keeps the slots that both use.
 pub table Pace | reports_per_cycle: Int {

@@ -57,14 +57,12 @@ pub fn fill<Entry: Plain>(
   count
 }
 
-// A key is a rank in one number, which sorts the same way and is less to move than an entry.
-fn key_of(rank: Rank) -> Int { rank.0 * max_boats + rank.1 }
+// A rank in one number, which sorts the same way and is less to move than an entry.
+type SortKey = Int where it >= 0
 
-fn boat_of(key: Int) -> BoatId {
-  proved require key >= 0
+fn key_of(rank: Rank) -> SortKey { rank.0 * max_boats + rank.1 }
 
-  u16(key % max_boats)
-}
+fn boat_of(key: SortKey) -> BoatId { u16(key % max_boats) }
 
 spec fn has_entry<Entry: Exact>(boat: Int, entry_of: fn(BoatId) -> Entry?) -> Bool {
   0 <= boat < max_boats and entry_of(u16(boat)) is not none

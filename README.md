@@ -116,7 +116,7 @@ A radio is about 195 KB. With a report in every slot, it takes about 45 ns a slo
 
 ## What's proved
 
-These hold however the boat moves, whenever it goes on or off standby, and whatever it hears. The laws about a radio's whole life are in proved.stet, logged.stet and watching.stet.
+These hold however the boat moves, whenever it goes on or off standby, and whatever it hears. The laws about a radio's whole life are in laws/.
 
 **When a boat transmits**
 - It's silent for its first full cycle, and sends its first report within 850 slots after that.
@@ -126,7 +126,7 @@ These hold however the boat moves, whenever it goes on or off standby, and whate
 **Which slot it takes**
 - If it announces that it's keeping a slot, it uses that slot in the next cycle. It may then give it up early.
 - It takes a reserved slot only if the window has no free one, quiet or not, and then no slot there has a farther known owner. It takes a noisy free slot only if there's no quiet one. The exception to both is the slot that it has just given up, which it won't take in the next cycle even if that's the only free one.
-- It counts a slot as free exactly when no boat that it heard still has it reserved, and as quiet exactly when there was also no noise or damaged frame in it a cycle before. Everything that the radio was given to hear counts, from the moment that it was switched on (signals.stet).
+- It counts a slot as free exactly when no boat that it heard still has it reserved, and as quiet exactly when there was also no noise or damaged frame in it a cycle before. Everything that the radio was given to hear counts, from the moment that it was switched on (laws/reservations.stet).
 - A slot's known owner is the nearest of the boats that have it reserved, measured from where each was last heard to where this boat is now.
 
 **How often it reports**

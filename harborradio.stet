@@ -5,7 +5,9 @@
 
 pub module
 
-part proved, logged, watching, proofs/reporting, proofs/choosing
+// The laws about a radio's whole life, and the lemmas that they rest on. None of that code runs.
+part laws/transmit_times, laws/slot_choice, laws/contacts
+part laws/lemmas/transmit_times, laws/lemmas/slot_choice
 
 must not panic
 
@@ -16,6 +18,7 @@ import ./channel {
   Place, Slot, Window, slot_at, slots_per_cycle, window_size, window_spacing, windows_per_cycle,
 }
 import ./fix
+import ./laws/reservations { Signal }
 import ./leases { Lease, Leases }
 import ./lookout
 import ./pace { Pace, promised_rate }
@@ -23,7 +26,6 @@ import ./ranked_list { is_front_of_list }
 import ./report
 import ./selection { is_fair_choice }
 import ./sightings { Sightings }
-import ./signals { Signal }
 import ./slot_map { SlotMap }
 
 pub type Age = sightings.Age

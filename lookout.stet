@@ -121,7 +121,8 @@ fn seconds_to_warn_of(approach: Approach, meters: Limit, seconds: Limit) -> Whol
 }
 
 // If a report was a warning when it was heard, then from the same fix of ours, it's one whenever
-// its boat is overdue or lost. watching.stet proves that a contact keeps its last report's fix.
+// its boat is overdue or lost. laws/contacts.stet proves that a contact keeps its last report's
+// fix.
 pub proof fn silence_never_clears_a_warning(
   earlier: Sightings,
   later: Sightings,

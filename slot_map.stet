@@ -3,14 +3,14 @@
 // A reservation is kept as a count of the uses that it has left, which goes down as its slot comes
 // around. So there's no clock to overflow, and no sweep for expired entries.
 
-part proofs/slot_map
+part laws/lemmas/slot_map
 
 must not panic
 
 import ./channel { Slot, slots_per_cycle }
 import ./fix { Position }
+import ./laws/reservations { Signal }
 import ./report { BoatId, Report, max_boats, max_cycles_left }
-import ./signals { Signal }
 
 // What's expected in a slot, the next time that it comes around. One that no boat has reserved is
 // free, whatever was heard in it. Of the boats that share one, the nearest is named, since that's

@@ -1,4 +1,5 @@
-// Laws about a radio's lookout, over its whole life.
+// What a radio's contacts show: each follows from its boat's last good report, and none of them
+// changes a frame. The claims about warnings and lists are in lookout.stet.
 
 part of harborradio
 

@@ -5,7 +5,7 @@ part of slot_map
 // Whether the map is what the log calls for, during the slot at `time`.
 pub spec fn SlotMap.matches(self, log: [Signal], time: Int) -> Bool {
   time >= 0
-    and every boat: BoatId { @positions[boat] == signals.last_position(log, boat) }
+    and every boat: BoatId { @positions[boat] == reservations.last_position(log, boat) }
     and every slot in 0..slots_per_cycle { @entries[slot].boats.all_distinct(boat => boat) }
     and every future: Future {
       if future.at > time {
@@ -20,18 +20,18 @@ spec data Future { at: Int }
 // An entry names only boats that have reserved a time, and all of them unless it ran out of room.
 spec fn Entry.matches(self, log: [Signal], time: Int, at: Int) -> Bool {
   every index in 0..max_owners {
-    if lasts(@uses[index], time, at) { signals.has_reserved(log, @boats[index], at) }
+    if lasts(@uses[index], time, at) { reservations.has_reserved(log, @boats[index], at) }
   }
     and if lasts(@unnamed_uses, time, at) {
-      signals.is_overcrowded(log, at)
+      reservations.is_overcrowded(log, at)
     } else {
       every boat: BoatId {
-        if signals.has_reserved(log, boat, at) {
+        if reservations.has_reserved(log, boat, at) {
           any index in 0..max_owners { @boats[index] == boat and lasts(@uses[index], time, at) }
         }
       }
     }
-    and signals.follows_noise(log, at) == (@had_noise and lasts(1, time, at))
+    and reservations.follows_noise(log, at) == (@had_noise and lasts(1, time, at))
 }
 
 // Whether the uses that a slot has left at `time` include the one at `at`.
@@ -42,14 +42,14 @@ pub proof fn SlotMap.shows_what_was_heard(self, log: [Signal], time: Int, at: In
   require @matches(log, time), time < at <= time + slots_per_cycle
 
   claim match @occupancy(at % slots_per_cycle, here) {
-    :free(background) =>
-      signals.is_free(log, at) and (background is :noisy) == signals.follows_noise(log, at)
-    :owned(boat) => signals.is_nearest_owner(log, boat, at, here)
-    :unknown_owner => signals.is_overcrowded(log, at)
+    :free(background) => reservations.is_free(log, at)
+      and (background is :noisy) == reservations.follows_noise(log, at)
+    :owned(boat) => reservations.is_nearest_owner(log, boat, at, here)
+    :unknown_owner => reservations.is_overcrowded(log, at)
   }
 
   claim every boat: BoatId {
-    @squared_distance(boat, here) == signals.squared_distance(log, boat, here)
+    @squared_distance(boat, here) == reservations.squared_distance(log, boat, here)
   }
 }
 
@@ -142,11 +142,11 @@ proof fn Entry.is_full_of_other_owners(self, log: [Signal], time: Int, at: Int, 
   require @matches(log, time, at), time < at <= time + slots_per_cycle
   require @boats.all_distinct(owner => owner), not @boats.has(boat), not @uses.has(0)
 
-  claim signals.other_owners(log, boat, at).size >= max_owners
+  claim reservations.other_owners(log, boat, at).size >= max_owners
 
-  prove every owner in @boats { signals.other_owners(log, boat, at).has(owner) } by {
+  prove every owner in @boats { reservations.other_owners(log, boat, at).has(owner) } by {
     prove range_list(0, max_boats)[owner] == owner
   }
 
-  pigeonhole(@boats[..], owner => Int(owner), signals.other_owners(log, boat, at))
+  pigeonhole(@boats[..], owner => Int(owner), reservations.other_owners(log, boat, at))
 }

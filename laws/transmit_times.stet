@@ -1,5 +1,8 @@
-// Laws about a radio's whole life. Each function drives a real radio through any series of events,
-// judges it only by the frames that it sends, and is proved to return true.
+// When a boat transmits: it listens first, joins promptly, reports when it said that it would, lets
+// each slot expire as announced, and slows down when it can.
+//
+// Each law drives a real radio through any series of inputs, judges it only by the frames that it
+// sends, and is proved to return true.
 
 part of harborradio
 

@@ -1,13 +1,13 @@
-// What a boat should know of the channel, worked out from a log of all that it has ever heard. It's
-// only for proofs, which hold the slot map and each choice of a slot to it.
+// Who has reserved which slot, worked out from a log of all that a boat has ever heard. It's only
+// for proofs, which hold the slot map and each choice of a slot to it.
 //
 // The map counts uses down, but a log has times that only go up. So an expiry here is just the time
 // that was announced, and there's no count to get wrong. Time `t` is in slot `t % slots_per_cycle`.
 // Each `at` is later than the whole log.
 
-import ./channel { slots_per_cycle }
-import ./fix { Position }
-import ./report { BoatId, Report, max_boats }
+import ../channel { slots_per_cycle }
+import ../fix { Position }
+import ../report { BoatId, Report, max_boats }
 
 // Something that a boat heard. Noise and damaged frames have no report.
 pub spec data Signal { time: Int, report: Report? } where time >= 0

@@ -1,4 +1,4 @@
-// What each report does to a radio's leases, which the laws in proved.stet build on.
+// What each report does to a radio's leases, which the laws build on.
 
 part of harborradio
 

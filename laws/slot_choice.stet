@@ -1,4 +1,5 @@
-// The law that ties a radio's map to what the radio was given to hear.
+// Which slot a boat takes: each choice is the best in its window, by all that the radio was given
+// to hear. The law is `chooses_by_what_it_heard`, and `prefers` says which slots are better.
 
 part of harborradio
 
@@ -13,7 +14,7 @@ spec fn Log.after(self, report: Report?) -> Log {
 type LoggedRadio { radio: Radio, log: ProofOnly<Log> }
   claim @radio.now == @log.time % slots_per_cycle
   claim @radio.map.matches(@log.signals, @log.time)
-  claim signals.is_before(@log.signals, @log.time + 1)
+  claim reservations.is_before(@log.signals, @log.time + 1)
 
 fn LoggedRadio.new(boat: BoatId, fix: Fix, seed: Int) -> LoggedRadio {
   radio = Radio.new(boat, fix, seed)
@@ -71,12 +72,12 @@ spec fn Outlook.justifies(self, at: Int, last: Use?) -> Bool {
   // However slots are ranked, nothing justifies moving onto another boat while the window has a
   // slot to spare.
   claim every victim: BoatId {
-    if result and signals.has_reserved(@signals, victim, at) {
+    if result and reservations.has_reserved(@signals, victim, at) {
       every place in 0..window_size {
         other = at - at % window_spacing + place
         (last is some(use) and (use.cycles_left > 0 or other == use.time + slots_per_cycle))
-          or not signals.is_free(@signals, other)
-          or signals.is_overcrowded(@signals, other)
+          or not reservations.is_free(@signals, other)
+          or reservations.is_overcrowded(@signals, other)
       }
     }
   }
@@ -92,16 +93,17 @@ spec fn Outlook.justifies(self, at: Int, last: Use?) -> Bool {
 // than one with a boat that's nearer than all of its own. An overcrowded slot can always be passed
 // over.
 spec fn Outlook.prefers(self, rival: Int, taken: Int) -> Bool {
-  if signals.is_overcrowded(@signals, rival) { return false }
-  if signals.is_free(@signals, taken) {
-    return signals.follows_noise(@signals, taken) and signals.is_free_and_quiet(@signals, rival)
+  if reservations.is_overcrowded(@signals, rival) { return false }
+  if reservations.is_free(@signals, taken) {
+    return reservations.follows_noise(@signals, taken)
+      and reservations.is_free_and_quiet(@signals, rival)
   }
 
-  signals.is_free(@signals, rival) or any harmed: BoatId {
-    signals.has_reserved(@signals, harmed, taken) and every spared: BoatId {
-      if signals.has_reserved(@signals, spared, rival) {
-        signals.squared_distance(@signals, harmed, @here)
-          < signals.squared_distance(@signals, spared, @here)
+  reservations.is_free(@signals, rival) or any harmed: BoatId {
+    reservations.has_reserved(@signals, harmed, taken) and every spared: BoatId {
+      if reservations.has_reserved(@signals, spared, rival) {
+        reservations.squared_distance(@signals, harmed, @here)
+          < reservations.squared_distance(@signals, spared, @here)
       }
     }
   }

@@ -24,7 +24,7 @@ fn LoggedRadio.new(boat: BoatId, fix: Fix, seed: Int) -> LoggedRadio {
 fn LoggedRadio.next_slot(edit self) -> Frame? {
   proof @radio.map.begin_keeps_matching(@log.signals, @log.time)
   @log = proof_only(Log { ..@log, time: @log.time + 1 })
-  begin_slot(edit @radio)
+  next_slot_with_facts(edit @radio)
 }
 
 fn LoggedRadio.hear(edit self, bytes: [u8]) {
@@ -59,16 +59,16 @@ fn LoggedRadio.feed(edit self, inputs: [Input]) {
 spec data Use { time: Int, cycles_left: Int }
 
 // What a boat had heard, and where it was, at the moment when it settled on a slot.
-spec data Outlook { signals: List<Signal>, here: Position }
+spec data Knowledge { signals: List<Signal>, here: Position }
 
-spec fn LoggedRadio.outlook(self) -> Outlook {
-  Outlook { signals: @log.signals, here: @radio.fix.position }
+spec fn LoggedRadio.knowledge(self) -> Knowledge {
+  Knowledge { signals: @log.signals, here: @radio.fix.position }
 }
 
 // Whether a boat may report at a time, given its last report in that selection window. It has to
 // keep the slot that it said it would keep, and otherwise no slot in the window may be a better
 // choice, apart from one that it has just vacated.
-spec fn Outlook.justifies(self, at: Int, last: Use?) -> Bool {
+spec fn Knowledge.justifies(self, at: Int, last: Use?) -> Bool {
   // However slots are ranked, nothing justifies moving onto another boat while the window has a
   // slot to spare.
   claim every victim: BoatId {
@@ -92,7 +92,7 @@ spec fn Outlook.justifies(self, at: Int, last: Use?) -> Bool {
 // A free slot is better than a reserved one, and best if it was quiet. A reserved slot is better
 // than one with a boat that's nearer than all of its own. An overcrowded slot can always be passed
 // over.
-spec fn Outlook.prefers(self, rival: Int, taken: Int) -> Bool {
+spec fn Knowledge.prefers(self, rival: Int, taken: Int) -> Bool {
   if reservations.is_overcrowded(@signals, rival) { return false }
   if reservations.is_free(@signals, taken) {
     return reservations.follows_noise(@signals, taken)
@@ -121,7 +121,7 @@ fn chooses_by_what_it_heard(
   claim succeeds and result
 
   var logged = LoggedRadio.new(boat, fix, seed), has_joined = false
-  spec var outlook = Outlook { signals: [], here: fix.position }
+  spec var knowledge = Knowledge { signals: [], here: fix.position }
   spec var last: Use? = none
   spec var is_justified = true
   for inputs in slots {
@@ -129,7 +129,7 @@ fn chooses_by_what_it_heard(
     invariant has_joined or (logged.radio.is_joining() and last is none)
     invariant if logged.radio.due is some(due) {
       at = logged.log.time + logged.radio.slots_until(due)
-      is_on_course(logged.radio.leases, at, watched, outlook, last)
+      is_on_course(logged.radio.leases, at, watched, knowledge, last)
     } else {
       not has_joined
     }
@@ -140,20 +140,20 @@ fn chooses_by_what_it_heard(
     spec time = logged.log.time
     if frame is some(bytes) {
       sent = Report.decode(bytes)
-      proof reporting_stays_on_course(before.leases, logged, sent, watched, outlook, last)
+      proof reporting_stays_on_course(before.leases, logged, sent, watched, knowledge, last)
       if logged.radio.now / window_spacing == watched {
-        spec is_justified = is_justified and outlook.justifies(time, last)
+        spec is_justified = is_justified and knowledge.justifies(time, last)
         spec last = Use { time, cycles_left: sent.cycles_left }
       }
 
       has_joined = true
-      spec outlook = logged.outlook()
+      spec knowledge = logged.knowledge()
     } else if not has_joined and (logged.radio.now + 1) % window_spacing == 0 {
       proof if logged.radio.due is some(due) {
         logged.choice_is_justified(time + 1 + due % window_spacing, none, none)
       }
 
-      spec outlook = logged.outlook()
+      spec knowledge = logged.knowledge()
     }
   }
 

@@ -143,7 +143,7 @@ fn slows_down_within_a_cycle(
 
     feed(edit radio, inputs)
     spec before = radio
-    frame = begin_slot(edit radio) else continue
+    frame = next_slot_with_facts(edit radio) else continue
     sent = Report.decode(frame)
     pace = Pace.of(sent.fix, radio.is_on_standby)
     spec slack = settled_at - time - 1

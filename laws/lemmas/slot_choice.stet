@@ -16,11 +16,11 @@ spec fn is_on_course(
   leases: Leases,
   at: Int,
   watched: Window,
-  outlook: Outlook,
+  knowledge: Knowledge,
   last: Use?,
 ) -> Bool {
   window = at % slots_per_cycle / window_spacing
-  if window == watched { return outlook.justifies(at, last) }
+  if window == watched { return knowledge.justifies(at, last) }
 
   windows_ahead = if watched > window {
     watched - window
@@ -29,11 +29,11 @@ spec fn is_on_course(
   }
 
   opens = at - at % window_spacing + windows_ahead * window_spacing
-  remembers(leases.by_window[watched], opens, last)
+  lease_agrees(leases.by_window[watched], opens, last)
 }
 
 // Whether a lease agrees with the last report in its window, which next opens at `opens`.
-spec fn remembers(lease: Lease, opens: Int, last: Use?) -> Bool {
+spec fn lease_agrees(lease: Lease, opens: Int, last: Use?) -> Bool {
   use = last else return lease is :unused
   match lease {
     :held(place, _) => use.cycles_left > 0 and use.time + slots_per_cycle == opens + place
@@ -55,12 +55,12 @@ proof fn LoggedRadio.choice_is_justified(self, at: Int, vacated: Place?, last: U
     last is some(use) and use.time + slots_per_cycle == opens + place
   }
 
-  claim @outlook().justifies(at, last)
+  claim @knowledge().justifies(at, last)
 
   // The whole window is still to come, so the map's next uses are the ones at these times.
   @radio.map.shows_what_was_heard(@log.signals, @log.time, at, @radio.fix.position)
   prove every place in 0..window_size {
-    place == vacated or not @outlook().prefers(opens + place, at)
+    place == vacated or not @knowledge().prefers(opens + place, at)
   } by {
     @radio.map.shows_what_was_heard(@log.signals, @log.time, opens + place, @radio.fix.position)
   }
@@ -71,7 +71,7 @@ proof fn reporting_stays_on_course(
   after: LoggedRadio,
   sent: Report,
   watched: Window,
-  outlook: Outlook,
+  knowledge: Knowledge,
   last: Use?,
 ) {
   spec time = after.log.time
@@ -80,7 +80,7 @@ proof fn reporting_stays_on_course(
   spec window = due / window_spacing
   spec is_watched = radio.now / window_spacing == watched
 
-  require is_on_course(before, time, watched, outlook, last)
+  require is_on_course(before, time, watched, knowledge, last)
   require leases_follow(
     before,
     radio.leases,
@@ -101,7 +101,7 @@ proof fn reporting_stays_on_course(
     radio.leases,
     time + sent.next_in,
     watched,
-    after.outlook(),
+    after.knowledge(),
     if is_watched { Use { time, cycles_left: sent.cycles_left } } else { last },
   )
 

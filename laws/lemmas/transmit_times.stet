@@ -3,7 +3,7 @@
 part of harborradio
 
 // This is `next_slot`, with the facts about it that the laws need.
-fn begin_slot(edit radio: Radio) -> Frame? {
+fn next_slot_with_facts(edit radio: Radio) -> Frame? {
   claim radio.now == (old radio.now + 1) % slots_per_cycle and radio.fix == old radio.fix
   claim radio.is_on_standby == old radio.is_on_standby
   claim (result is not none) == (old radio.due == radio.now)

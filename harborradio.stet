@@ -6,7 +6,7 @@
 pub module
 
 // The laws about a radio's whole life, and the lemmas that they rest on. None of that code runs.
-part laws/transmit_times, laws/slot_choice, laws/contacts
+part laws/inputs, laws/transmit_times, laws/slot_choice, laws/contacts
 part laws/lemmas/transmit_times, laws/lemmas/slot_choice
 
 must not panic

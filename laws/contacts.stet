@@ -50,20 +50,15 @@ fn never_looks_fresher_than_it_is(
           none
         }
       }
-      :given(:heard(bytes)) => {
-        spec last = if Report.decode(bytes) returns sent
-            and sent.boat == watched
-            and watched != boat {
+      :given(input) => {
+        spec last = if input.report() is some(sent) and sent.boat == watched and watched != boat {
           some(LastWord { report: sent, age: 0 })
         } else {
           last
         }
 
-        _ = radio.hear(bytes) catch _ { continue }
+        give(edit radio, input)
       }
-      :given(:noise) => radio.hear_noise()
-      :given(:moved(to)) => radio.set_fix(to)
-      :given(:standby(is_on)) => radio.set_standby(is_on)
     }
   }
 
@@ -86,21 +81,9 @@ fn contacts_change_no_frame(edit one: Radio, edit other: Radio, event: Event) ->
   var sends_alike = true
   match event {
     :slot_begins => sends_alike = one.next_slot() == other.next_slot()
-    :given(:heard(bytes)) => {
-      { _ = one.hear(bytes) } catch _ {}
-      { _ = other.hear(bytes) } catch _ {}
-    }
-    :given(:noise) => {
-      one.hear_noise()
-      other.hear_noise()
-    }
-    :given(:moved(to)) => {
-      one.set_fix(to)
-      other.set_fix(to)
-    }
-    :given(:standby(is_on)) => {
-      one.set_standby(is_on)
-      other.set_standby(is_on)
+    :given(input) => {
+      give(edit one, input)
+      give(edit other, input)
     }
   }
 

@@ -27,32 +27,20 @@ fn LoggedRadio.next_slot(edit self) -> Frame? {
   next_slot_with_facts(edit @radio)
 }
 
-fn LoggedRadio.hear(edit self, bytes: [u8]) {
-  proof if Report.decode(bytes) returns sent {
+fn LoggedRadio.give(edit self, input: Input) {
+  proof if input.report() is some(sent) {
     @radio.map.record_keeps_matching(@log.signals, @log.time, sent)
   }
 
-  @log = proof_only(@log.after(if Report.decode(bytes) returns sent { some(sent) } else { none }))
-  _ = @radio.hear(bytes) catch _ { return }
-}
-
-fn LoggedRadio.hear_noise(edit self) {
-  @log = proof_only(@log.after(none))
-  @radio.hear_noise()
+  @log = proof_only(if input.is_signal() { @log.after(input.report()) } else { @log })
+  give(edit @radio, input)
 }
 
 fn LoggedRadio.feed(edit self, inputs: [Input]) {
   claim @log.time == old @log.time
   claim @radio.due == old @radio.due and @radio.leases == old @radio.leases
 
-  for input in inputs {
-    match input {
-      :heard(bytes) => @hear(bytes)
-      :noise => @hear_noise()
-      :moved(fix) => @radio.set_fix(fix)
-      :standby(is_on) => @radio.set_standby(is_on)
-    }
-  }
+  for input in inputs { @give(input) }
 }
 
 // One of the boat's own reports.

@@ -6,25 +6,6 @@
 
 part of harborradio
 
-type Input = heard(List<u8>) | noise | moved(Fix) | standby(Bool)
-
-// One slot's inputs, which come before the next slot begins.
-type Inputs = List<Input>
-
-fn feed(edit radio: Radio, inputs: [Input]) {
-  claim radio.now == old radio.now and radio.due == old radio.due
-  claim radio.slots_to_listen == old radio.slots_to_listen and radio.leases == old radio.leases
-
-  for input in inputs {
-    match input {
-      :heard(bytes) => _ = radio.hear(bytes) catch _ { continue }
-      :noise => radio.hear_noise()
-      :moved(fix) => radio.set_fix(fix)
-      :standby(is_on) => radio.set_standby(is_on)
-    }
-  }
-}
-
 // How many slots it is until this one next begins.
 spec fn Radio.slots_until(self, slot: Int) -> Int {
   if slot > @now { slot - @now } else { slot - @now + slots_per_cycle }

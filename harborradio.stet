@@ -21,7 +21,7 @@ import ./fix
 import ./laws/reservations { Signal }
 import ./leases { Lease, Leases }
 import ./lookout
-import ./pace { Pace, promised_rate }
+import ./pace { Pace, idle_window_step, promised_rate }
 import ./ranked_list { is_front_of_list }
 import ./report
 import ./selection { is_fair_choice }
@@ -228,7 +228,7 @@ fn Radio.next_report(edit self) -> Report {
   pace = Pace.of(@fix, @is_on_standby)
   window = @now / window_spacing
   cycles_left = @leases.spend(window, pace)
-  next_window = @leases.skip_to_next(window, pace)
+  next_window = @leases.skip_and_forget_vacated(window, pace)
   due = @leases.reserve(next_window, @map, @fix.position, edit @rng)
   @due = due
   Report { boat: @boat, fix: @fix, cycles_left, next_in: (due - @now).floor_mod(slots_per_cycle) }

@@ -6,7 +6,7 @@ import random { Rng }
 
 import ./channel { Place, Slot, Window, slot_at, window_spacing, windows_per_cycle }
 import ./fix { Position }
-import ./pace { Pace }
+import ./pace { Pace, idle_window_step }
 import ./report { CyclesLeft, max_cycles_left }
 import ./selection
 import ./slot_map { SlotMap }
@@ -15,10 +15,12 @@ import ./slot_map { SlotMap }
 const min_uses = 3
 const max_uses = max_cycles_left + 1
 
-pub type Uses = Int where 1 <= it <= max_uses
+// How many more times the boat will use a slot that it holds. That includes the coming use, so it's
+// one more than the report sent then will announce, and never 0.
+pub type OwnUses = Int where 1 <= it <= max_uses
 
 // A lease is `vacated` from its slot's last use until the window has come around again.
-pub type Lease = unused | held(Place, Uses) | vacated(Place)
+pub type Lease = unused | held(Place, OwnUses) | vacated(Place)
 
 pub type Leases { pub readonly by_window: [Lease; windows_per_cycle] }
 
@@ -43,11 +45,12 @@ pub fn Leases.spend(edit self, window: Window, pace: Pace) -> CyclesLeft {
   cycles_left
 }
 
-// Returns the next window that the pace needs, or that has a slot still to be given up.
-pub fn Leases.skip_to_next(edit self, current: Window, pace: Pace) -> Window {
+// Returns the next window that the pace needs, or that has a slot still to be given up. A slot that
+// was vacated in a window that it skips is forgotten, since it's only barred for that one cycle.
+pub fn Leases.skip_and_forget_vacated(edit self, current: Window, pace: Pace) -> Window {
   spec end = if result == 0 { windows_per_cycle } else { result }
 
-  claim current < end <= current + 8
+  claim current < end <= current + idle_window_step
   claim every window in 0..windows_per_cycle {
     if current < window < end {
       not pace.reports_in(window)
@@ -59,8 +62,8 @@ pub fn Leases.skip_to_next(edit self, current: Window, pace: Pace) -> Window {
   }
 
   for window in current + 1..windows_per_cycle {
-    // Every pace reports in each eighth window, so the search never passes one.
-    invariant window <= current - current % 8 + 8
+    // Every pace reports in the idle pace's windows, so the search never passes one.
+    invariant window <= current - current % idle_window_step + idle_window_step
 
     if pace.reports_in(window) or @by_window[window] is :held(_, _) { return window }
     @by_window[window] = :unused

@@ -22,6 +22,9 @@ pub table Pace | reports_per_cycle: Int {
   urgent       | 24
 }
 
+// The idle pace reports in each eighth window, starting with the first, and so does every other.
+internal const idle_window_step = windows_per_cycle / Pace.idle.reports_per_cycle
+
 // The rates that README.md promises. The numbers are written out, so that a slip in the constants
 // or the table above can't change the claims too.
 pub spec fn promised_rate(fix: Fix, is_on_standby: Bool) -> Int {

@@ -24,16 +24,18 @@ pub type Background = quiet | noisy
 // boats, no radio heard more than 7 reserve the same one.
 const max_owners = 8
 
-type Uses = u8 where it <= max_cycles_left
+// How many more times another boat will use a slot, after the last time that it came around. That's
+// the `cycles_left` of a report heard then, so it may be 0.
+type HeardUses = u8 where it <= max_cycles_left
 
 type Entry {
   // Each boat has the uses at the same index, and one that has none left is a spare place. No boat
   // is listed twice, even as a spare.
   boats: [BoatId; max_owners] = [0, 1, 2, 3, 4, 5, 6, 7],
-  uses: [Uses; max_owners] = [0; max_owners],
+  uses: [HeardUses; max_owners] = [0; max_owners],
 
   // The longest reservation that there was no place for.
-  unnamed_uses: Uses = 0,
+  unnamed_uses: HeardUses = 0,
   had_noise: Bool = false,
 }
 
@@ -52,7 +54,7 @@ fn Entry.release(edit self, boat: BoatId) {
 }
 
 // Records that a boat has the slot for at least this many more uses.
-fn Entry.reserve(edit self, boat: BoatId, uses: Uses) {
+fn Entry.reserve(edit self, boat: BoatId, uses: HeardUses) {
   if (@boats.find(boat) else @uses.find(0)) is some(index) {
     @boats[index] = boat
     @uses[index] = max(@uses[index], uses)

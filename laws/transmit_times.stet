@@ -38,7 +38,8 @@ fn joins_promptly(boat: BoatId, fix: Fix, seed: Int, slots: [Inputs]) -> Bool {
     invariant match radio.due {
       some(due) => time + radio.slots_until(due) <= deadline
       none => radio.slots_to_listen == max(slots_per_cycle - time, 0)
-        and (time <= slots_per_cycle or time - slots_per_cycle <= (radio.now + 1) % 800)
+        and (time <= slots_per_cycle
+          or time - slots_per_cycle <= (radio.now + 1) % Pace.idle.interval())
     }
 
     feed(edit radio, inputs)

@@ -17,7 +17,7 @@ fn next_slot_with_facts(edit radio: Radio) -> Frame? {
 
   claim if result is none and old radio.due is none and radio.due is some(due) {
     window = due / window_spacing
-    window % 8 == 0
+    window % idle_window_step == 0
       and slot_at(window, 0) == (radio.now + 1) % slots_per_cycle
       and every other in 0..windows_per_cycle {
         other == window or radio.leases.by_window[other] == old radio.leases.by_window[other]
@@ -36,7 +36,7 @@ spec fn leases_follow(before: Leases, after: Leases, slot: Slot, sent: Report, p
   current = slot / window_spacing
   next = announced_slot(slot, sent) / window_spacing
   end = if next == 0 { windows_per_cycle } else { next }
-  current < end <= current + 8
+  current < end <= current + idle_window_step
     and after.holds(announced_slot(slot, sent))
     and every window in 0..windows_per_cycle {
       was = before.by_window[window]

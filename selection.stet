@@ -44,13 +44,17 @@ pub fn choose(
   best
 }
 
-// A place with a higher rank does less harm to take.
-fn rank(map: SlotMap, window: Window, place: Place, here: Position) -> Int {
+// The kinds of slot, from the worst to take to the best.
+type Kind = unknown_owner | owned | noisy | quiet
+
+// A place with a higher rank does less harm to take. Its kind counts first, and then its known
+// owner's squared distance, if it has one.
+fn rank(map: SlotMap, window: Window, place: Place, here: Position) -> (Int, Int) {
   match map.occupancy(slot_at(window, place), here) {
-    :free(:quiet) => Int.max_value()
-    :free(:noisy) => Int.max_value() - 1
-    :owned(boat) => map.squared_distance(boat, here)
-    :unknown_owner => -1
+    :free(:quiet) => (Int(Kind.quiet), 0)
+    :free(:noisy) => (Int(Kind.noisy), 0)
+    :owned(boat) => (Int(Kind.owned), map.squared_distance(boat, here))
+    :unknown_owner => (Int(Kind.unknown_owner), 0)
   }
 }
 

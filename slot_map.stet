@@ -44,10 +44,14 @@ fn Entry.count_down(edit self) {
   claim @unnamed_uses == max(old @unnamed_uses - 1, 0)
   claim @boats == old @boats and not @had_noise
 
-  for edit uses in @uses { uses -= u8(Int(uses > 0)) }
-  @unnamed_uses -= u8(Int(@unnamed_uses > 0))
+  for edit uses in @uses { uses = one_fewer(uses) }
+  @unnamed_uses = one_fewer(@unnamed_uses)
   @had_noise = false
 }
+
+// Stops at 0. This runs nine times in every slot, so it subtracts the test's 1 or 0. An `if` leaves
+// a branch in each slot, and `saturating_sub` made bench/main.stet about a fifth slower.
+fn one_fewer(uses: HeardUses) -> HeardUses { uses - u8(Int(uses > 0)) }
 
 fn Entry.release(edit self, boat: BoatId) {
   if @boats.find(boat) is some(index) { @uses[index] = 0 }

@@ -18,18 +18,14 @@
 ## Other rules that a user would notice
 
 ### Slots and pace
-- A change of pace, which includes going on or off standby, starts with the boat's next report, since that one's slot is already announced. So all that counts is the fix and standby when a report is sent, and neither brings a boat's first report forward.
+- All that counts for a boat's pace is its fix and standby when a report is sent. Neither brings its first report forward.
 - A boat that slows down uses each extra slot once more, to announce that it's giving it up.
-- A boat's first report is the only one that isn't announced, so two boats that join together can clash.
 - A boat that hears another announce a slot that it holds keeps that slot until it expires, since the other may be reusing it on purpose.
-- An owner's distance is from where it was last heard in any slot, and not just the one in question.
-- A ninth boat in a slot makes its owner unknown for as long as that boat announced, even if it leaves early.
-- A report that has the radio's own boat number reserves slots like any other, but never makes a contact.
+- A report that has the radio's own boat number reserves slots like any other.
 
 ### The lookout
 - A boat becomes a contact even while the radio is in its first cycle, and there's room for all 4,095.
 - A contact's age is 0 in the slot where it was heard. It's overdue after the slot that it announced whatever the reason, even if we were transmitting then.
 - Dropping a contact doesn't end its reservations.
 - A contact's estimate ignores its rate of turn, goes on once it's lost, and may be beyond the area that a report can name.
-- A contact that's exactly at its nearest isn't closing.
 - A warning's limits are compared with the rounded answers. So a boat that just misses the distance, by under half a meter, is warned of for when it's nearest.
